@@ -1,0 +1,117 @@
+// The blocks that someone knows. A block can only be added after its parent, so the whole ancestry
+// of a known block is known too.
+
+// Blocks are numbered in the order that they were written. The number stands in for a hash.
+pub type BlockId = Int where it >= 0
+
+pub const genesis: BlockId = 0
+
+pub data Block { id: BlockId, parent: BlockId } where parent < id
+
+pub type Tree {
+  parents: Map<BlockId, BlockId> = Map(),
+  children: Map<BlockId, List<BlockId>> = Map(),
+}
+  claim every id, parent in @parents { parent < id and (parent == genesis or @parents.has(parent)) }
+  claim every parent, ids in @children {
+    every id in ids { @parents.get(id) == parent }
+  }
+
+pub fn Tree.new() -> Tree {
+  claim every id: BlockId { result.parent(id) is none }
+
+  Tree {}
+}
+
+// Returns none for genesis, and for an unknown block.
+pub fn Tree.parent(self, id: BlockId) -> BlockId? {
+  claim if result is some(parent) { parent < id and @has(parent) }
+
+  @parents.get(id)
+}
+
+pub fn Tree.has(self, id: BlockId) -> Bool { id == genesis or @parents.has(id) }
+
+pub fn Tree.children_of(self, id: BlockId) -> [BlockId] {
+  claim every child in result { @parent(child) == id }
+
+  @children.get(id) else []
+}
+
+// Whether `ancestor` is on the path from genesis to `id`. A block descends from itself.
+pub spec fn Tree.descends(self, id: BlockId, ancestor: BlockId) -> Bool {
+  decreases id
+  claim if result { ancestor <= id }
+
+  id == ancestor or (@parent(id) is some(parent) and @descends(parent, ancestor))
+}
+
+pub spec fn Tree.on_one_path(self, a: BlockId, b: BlockId) -> Bool {
+  @descends(a, b) or @descends(b, a)
+}
+
+// Adds the block if it's new and its parent is known.
+pub fn Tree.add(edit self, block: Block) {
+  claim every id: BlockId {
+    @parent(id)
+      == if id == block.id and not (old self).has(id) and (old self).has(block.parent) {
+        block.parent
+      } else {
+        (old self).parent(id)
+      }
+  }
+
+  if @has(block.id) or not @has(block.parent) { return }
+  @parents[block.id] = block.parent
+  @children.get_or_insert(block.parent, []).push(block.id)
+}
+
+// Walks from `id` toward genesis, and stops at the first block that's no newer than `limit`.
+pub fn Tree.rewind(self, id: BlockId, limit: BlockId) -> BlockId {
+  claim @descends(id, result)
+  claim if @has(id) { @has(result) and result <= limit }
+  claim every ancestor in 0..=limit { @descends(result, ancestor) == @descends(id, ancestor) }
+
+  var at = id
+  while at > limit and @parent(at) is some(parent) {
+    invariant @descends(id, at) and (@has(at) or not @has(id))
+    invariant every ancestor in 0..=limit { @descends(at, ancestor) == @descends(id, ancestor) }
+
+    proof @descent_is_transitive(id, at, parent)
+    at = parent
+  }
+
+  at
+}
+
+pub fn Tree.is_descendant(self, id: BlockId, ancestor: BlockId) -> Bool {
+  claim result == @descends(id, ancestor)
+
+  @rewind(id, ancestor) == ancestor
+}
+
+// The tip of the longest branch through `base`. Of several, it's the one that was written first.
+pub fn Tree.best_tip(self, base: BlockId) -> BlockId {
+  claim @descends(result, base)
+  claim if @has(base) { @has(result) }
+
+  var level: List<BlockId> = [base], tip = base
+  while level.min() is some(oldest) {
+    invariant @descends(tip, base) and (@has(tip) or not @has(base))
+    invariant every id in level { @descends(id, base) and (@has(id) or not @has(base)) }
+
+    tip = oldest
+    level = level.flat_map(id => @children_of(id))
+  }
+
+  tip
+}
+
+pub proof fn Tree.descent_is_transitive(self, a: BlockId, b: BlockId, c: BlockId) {
+  claim if @descends(a, b) and @descends(b, c) { @descends(a, c) }
+}
+
+// Of two ancestors of one block, the newer descends from the older.
+pub proof fn Tree.ancestors_line_up(self, id: BlockId, a: BlockId, b: BlockId) {
+  claim if @descends(id, a) and @descends(id, b) { @on_one_path(a, b) }
+}

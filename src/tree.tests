@@ -1,0 +1,37 @@
+import ./fixtures { forked, parents_from, path_to, tree_of }
+
+test "a block is only added after its parent" {
+  var tree = Tree()
+  tree.add(Block { id: 2, parent: 1 })
+  expect not tree.has(2)
+
+  tree.add(Block { id: 1, parent: genesis })
+  tree.add(Block { id: 2, parent: 1 })
+  expect tree.parent(2) == 1
+}
+
+test "a known block keeps its parent" {
+  var tree = tree_of(forked)
+  tree.add(Block { id: 5, parent: 2 })
+  expect tree.parent(5) == 4 and tree.children_of(2) == [3]
+}
+
+test "the best tip ends the longest branch through the base, and the older one wins a tie" {
+  expect tree_of(forked).best_tip(genesis) == 6
+  expect tree_of(forked).best_tip(4) == 5
+  expect tree_of([0, 0, 2, 1]).best_tip(genesis) == 3
+}
+
+test "ancestry and best tips match a list of paths" (shape: List<u8>, pick: u8) {
+  parents = parents_from(shape)
+  tree = tree_of(parents)
+  base = Int(pick) % (parents.size + 1)
+  var best = base
+  for id in 0..=parents.size {
+    path = path_to(parents, id)
+    expect tree.is_descendant(id, base) == path.has(base)
+    if path.has(base) and path.size > path_to(parents, best).size { best = id }
+  }
+
+  expect tree.best_tip(base) == best
+}
