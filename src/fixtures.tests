@@ -1,5 +1,7 @@
 // Trees and votes that several modules' tests share.
+import ./committee { Committee, Weight }
 import ./tree { Block, BlockId, Tree, genesis }
+import ./view { Poll, View, Vote }
 
 // Block n has the parent `parents[n - 1]`.
 pub fn tree_of(parents: [BlockId]) -> Tree {
@@ -21,4 +23,39 @@ pub fn parents_from(shape: [u8]) -> List<BlockId> {
 // A block and its ancestors, worked out with no help from a Tree.
 pub fn path_to(parents: [BlockId], id: BlockId) -> List<BlockId> {
   if id == genesis { [genesis] } else { path_to(parents, parents[id - 1]) + [id] }
+}
+
+pub fn committee_of(weights: [Weight]) -> Committee {
+  Committee.of(weights) else panic("a test's weights are small")
+}
+
+pub fn view_of(weights: [Weight], parents: [BlockId]) -> View {
+  var view = View(committee_of(weights))
+  for at, parent in parents { view.add_block(Block { id: at + 1, parent }) }
+  view
+}
+
+// Voter n votes for `blocks[n]`.
+pub fn count_all(edit view: View, poll: Poll, blocks: [BlockId]) {
+  for voter, block in blocks { view.count(Vote { poll, voter, block }) }
+}
+
+// Turns any bytes into votes by five voters for known blocks.
+pub fn votes_from(picks: [(u8, u8)], poll: Poll, parents: [BlockId]) -> List<Vote> {
+  picks.map(((who, what)) => Vote {
+    poll,
+    voter: Int(who) % 5,
+    block: Int(what) % (parents.size + 1),
+  })
+}
+
+// The support for a block, worked out from a plain list of one poll's votes.
+pub fn plain_support(weights: [Weight], parents: [BlockId], votes: [Vote], block: BlockId) -> Int {
+  var sum = 0
+  for voter, weight in weights {
+    tips = Set.of(votes.filter(vote => vote.voter == voter).map(vote => vote.block))
+    if tips.size > 1 or tips.any(tip => path_to(parents, tip).has(block)) { sum += weight }
+  }
+
+  sum
 }

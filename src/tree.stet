@@ -50,18 +50,16 @@ pub spec fn Tree.on_one_path(self, a: BlockId, b: BlockId) -> Bool {
   @descends(a, b) or @descends(b, a)
 }
 
+pub fn Tree.can_add(self, block: Block) -> Bool { not @has(block.id) and @has(block.parent) }
+
 // Adds the block if it's new and its parent is known.
 pub fn Tree.add(edit self, block: Block) {
   claim every id: BlockId {
     @parent(id)
-      == if id == block.id and not (old self).has(id) and (old self).has(block.parent) {
-        block.parent
-      } else {
-        (old self).parent(id)
-      }
+      == if id == block.id and old @can_add(block) { block.parent } else { old @parent(id) }
   }
 
-  if @has(block.id) or not @has(block.parent) { return }
+  if not @can_add(block) { return }
   @parents[block.id] = block.parent
   @children.get_or_insert(block.parent, []).push(block.id)
 }

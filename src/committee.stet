@@ -1,0 +1,48 @@
+// The voters and their weights, and how much weight is enough.
+
+// A voter's position in the committee.
+pub type Voter = Size
+
+pub type Weight = Int where it >= 1
+
+pub type Committee { pub readonly weights: List<Weight>, pub readonly total: Int }
+  claim not @weights.is_empty() and @total == @weights.sum() and @total >= 1
+
+// Returns none if there are no voters, or if their total weight doesn't fit in an Int.
+pub fn Committee.of(weights: [Weight]) -> Committee? {
+  claim (result is none) == (weights.is_empty() or weights.sum() > Int.max_value())
+  claim if result is some(committee) { committee.weights == weights }
+
+  if weights.is_empty() { return none }
+  var total = 0
+  for weight in weights { total = try total.checked_add(weight) }
+  Committee { weights, total }
+}
+
+pub fn Committee.voter_count(self) -> Size { @weights.size }
+
+// The least weight that's a supermajority.
+pub fn Committee.threshold(self) -> Int {
+  claim 3 * result > 2 * @total and 3 * (result - 1) <= 2 * @total
+
+  @total - (@total - 1) / 3
+}
+
+// The weight of the voters who pass a test, with each of them counted once.
+pub spec fn Committee.weight_of(self, passes: fn(Int) -> Bool) -> Int {
+  range_list(0, @weights.size).sum(voter => if passes(voter) { Int(@weights[voter]) } else { 0 })
+}
+
+pub spec fn Committee.is_supermajority(self, weight: Int) -> Bool { 3 * weight > 2 * @total }
+
+pub fn Committee.weigh(self, passes: fn(Voter) -> Bool) -> Int {
+  claim result == @weight_of(voter => passes(voter))
+  claim 0 <= result <= @total
+
+  var sum = 0
+  for voter, weight in @weights {
+    if passes(voter) { sum += weight }
+  }
+
+  sum
+}

@@ -1,0 +1,139 @@
+// The blocks and votes that someone has seen, and the support that they add up to.
+import ./committee { Committee, Voter }
+import ./tree { Block, BlockId, Tree }
+
+pub type Round = Int where it >= 1
+pub type Step = prevote | precommit
+
+// One of a round's two votes.
+pub data Poll { round: Round, step: Step }
+
+pub data Vote { poll: Poll, voter: Voter, block: BlockId }
+
+// What one voter was seen to do in one poll. Two votes prove that it's dishonest, and a third would
+// add nothing.
+pub type Ballot = absent | single(BlockId) | double(BlockId, BlockId)
+
+pub fn Ballot.names(self, block: BlockId) -> Bool {
+  match self {
+    :absent => false
+    :single(only) => block == only
+    :double(first, second) => block == first or block == second
+  }
+}
+
+pub fn Ballot.with_vote(self, block: BlockId) -> Ballot {
+  match self {
+    :absent => :single(block)
+    :single(first) if first != block => :double(first, block)
+    :single(_) | :double(_, _) => self
+  }
+}
+
+// A double voter supports every block, since someone else may have seen it vote for any of them.
+pub spec fn Ballot.supports(self, tree: Tree, block: BlockId) -> Bool {
+  match self {
+    :absent => false
+    :single(tip) => tree.descends(tip, block)
+    :double(_, _) => true
+  }
+}
+
+pub type View {
+  pub readonly committee: Committee,
+  pub readonly tree: Tree,
+  polls: Map<Poll, List<Ballot>>,
+}
+  claim every _, ballots in @polls { ballots.size == @committee.weights.size }
+
+  // No vote is counted until its block's ancestry is known.
+  claim every _, ballots in @polls {
+    every ballot in ballots { is_sound(ballot, @tree) }
+  }
+
+pub spec fn is_sound(ballot: Ballot, tree: Tree) -> Bool {
+  match ballot {
+    :absent => true
+    :single(tip) => tree.has(tip)
+    :double(first, second) => first != second and tree.has(first) and tree.has(second)
+  }
+}
+
+pub fn View.new(take committee: Committee) -> View {
+  claim result.committee == old committee
+  claim every id: BlockId { result.tree.parent(id) is none }
+  claim every poll: Poll, voter: Voter { result.ballot(poll, voter) is :absent }
+
+  View { committee, tree: Tree(), polls: Map() }
+}
+
+pub spec fn View.ballot(self, poll: Poll, voter: Int) -> Ballot {
+  claim is_sound(result, @tree)
+
+  if @polls.get(poll) is some(ballots) and 0 <= voter < ballots.size {
+    ballots[voter]
+  } else {
+    :absent
+  }
+}
+
+// Each voter's ballot, in the committee's order.
+pub fn View.ballots(self, poll: Poll) -> List<Ballot> {
+  claim result.size == @committee.weights.size
+  claim every voter, ballot in result { ballot == @ballot(poll, voter) }
+
+  @polls.get(poll) else List.filled(@committee.voter_count(), Ballot.absent)
+}
+
+pub fn View.add_block(edit self, block: Block) {
+  claim @committee == old @committee
+  claim every poll: Poll, voter: Voter { @ballot(poll, voter) == (old self).ballot(poll, voter) }
+  claim every id: BlockId {
+    @tree.parent(id)
+      == if id == block.id and old @tree.can_add(block) {
+        block.parent
+      } else {
+        old @tree.parent(id)
+      }
+  }
+
+  @tree.add(block)
+}
+
+pub fn View.count(edit self, vote: Vote) {
+  require vote.voter < @committee.voter_count(), @tree.has(vote.block)
+  claim @committee == old @committee and identical(@tree, old @tree)
+  claim every poll: Poll, voter: Voter {
+    @ballot(poll, voter)
+      == if poll == vote.poll and voter == vote.voter {
+        (old self).ballot(poll, voter).with_vote(vote.block)
+      } else {
+        (old self).ballot(poll, voter)
+      }
+  }
+
+  voter_count = @committee.voter_count()
+  edit ballots = @polls.get_or_insert_by(vote.poll, () => List.filled(voter_count, Ballot.absent))
+  ballots[vote.voter] = ballots[vote.voter].with_vote(vote.block)
+}
+
+pub spec fn View.support(self, poll: Poll, block: BlockId) -> Int {
+  @committee.weight_of(voter => @ballot(poll, voter).supports(@tree, block))
+}
+
+pub spec fn View.backs(self, poll: Poll, block: BlockId) -> Bool {
+  @committee.is_supermajority(@support(poll, block))
+}
+
+// The weight that has voted for this block or for any of its descendants.
+pub fn View.tally(self, poll: Poll, block: BlockId) -> Int {
+  claim result == @support(poll, block)
+  claim result <= @committee.total
+
+  ballots = @ballots(poll)
+  @committee.weigh(voter => match ballots[voter] {
+    :absent => false
+    :single(tip) => @tree.is_descendant(tip, block)
+    :double(_, _) => true
+  })
+}
