@@ -46,3 +46,11 @@ pub fn Committee.weigh(self, passes: fn(Voter) -> Bool) -> Int {
 
   sum
 }
+
+pub proof fn Committee.more_voters_weigh_more(self, few: fn(Int) -> Bool, many: fn(Int) -> Bool) {
+  require every voter in 0..@weights.size {
+    if few(voter) { many(voter) }
+  }
+
+  claim @weight_of(few) <= @weight_of(many)
+}

@@ -113,3 +113,7 @@ pub proof fn Tree.descent_is_transitive(self, a: BlockId, b: BlockId, c: BlockId
 pub proof fn Tree.ancestors_line_up(self, id: BlockId, a: BlockId, b: BlockId) {
   claim if @descends(id, a) and @descends(id, b) { @on_one_path(a, b) }
 }
+
+pub proof fn Tree.is_rooted(self, id: BlockId) {
+  claim if @has(id) { @descends(id, genesis) }
+}
