@@ -1,6 +1,6 @@
 // What the votes in a view say about a round.
 import ./tree { BlockId, Tree, genesis }
-import ./view { Ballot, Poll, View, is_sound }
+import ./view { Ballot, Poll, Round, View, is_sound }
 
 pub spec fn double_weight(view: View, poll: Poll) -> Int {
   view.committee.weight_of(voter => view.ballot(poll, voter) is :double(_, _))
@@ -52,6 +52,115 @@ pub fn deepest_backed(view: View, poll: Poll) -> BlockId? {
   }
 }
 
+// What a complete round leaves to the next one.
+pub data Outcome {
+  prevoted: BlockId,  // The deepest block that the prevotes back.
+  estimate: BlockId,  // Its deepest ancestor that the precommits could still finalize.
+}
+
+// A double voter opposes every block, for the same reason that it supports them all.
+pub spec fn opposes(ballot: Ballot, tree: Tree, block: BlockId) -> Bool {
+  ballot is :double(_, _) or (ballot is :single(tip) and not tree.descends(tip, block))
+}
+
+// A block that a supermajority opposes can't be backed too, unless over a third vote twice.
+pub spec fn rules_out(view: View, poll: Poll, block: BlockId) -> Bool {
+  view.committee.is_supermajority(
+    view.committee.weight_of(voter => opposes(view.ballot(poll, voter), view.tree, block))
+  )
+}
+
+pub spec fn goes_no_further(ballot: Ballot, tree: Tree, block: BlockId) -> Bool {
+  ballot == :single(block) or opposes(ballot, tree, block)
+}
+
+// Every block after this one is ruled out, even those that the view doesn't know.
+pub spec fn stops_at(view: View, poll: Poll, block: BlockId) -> Bool {
+  view.committee.is_supermajority(
+    view.committee.weight_of(voter => goes_no_further(view.ballot(poll, voter), view.tree, block))
+  )
+}
+
+pub fn is_stopped_at(view: View, poll: Poll, block: BlockId) -> Bool {
+  claim result == stops_at(view, poll, block)
+
+  ballots = view.ballots(poll)
+  weight = view.committee.weigh(voter => match ballots[voter] {
+    :absent => false
+    :single(tip) => tip == block or not view.tree.is_descendant(tip, block)
+    :double(_, _) => true
+  })
+
+  weight >= view.committee.threshold()
+}
+
+// The view shows that the round can finalize nothing but the estimate and its ancestors.
+pub spec fn concludes(view: View, round: Round, outcome: Outcome) -> Bool {
+  precommits = Poll { round, step: :precommit }
+  view.tree.has(outcome.prevoted)
+    and view.backs(Poll { round, step: :prevote }, outcome.prevoted)
+    and stops_at(view, precommits, outcome.prevoted)
+    and every block: BlockId {
+      if block > outcome.estimate and view.tree.descends(outcome.prevoted, block) {
+        rules_out(view, precommits, block)
+      }
+    }
+    and view.tree.descends(outcome.prevoted, outcome.estimate)
+}
+
+// Returns none until the round is complete, which is when its precommits can't go past the block
+// that its prevotes back.
+pub fn outcome_of(view: View, round: Round) -> Outcome? {
+  spec prevoted_now = deepest_backed(view, Poll { round, step: :prevote })
+  claim (result is not none)
+    == (prevoted_now is some(block) and stops_at(view, Poll { round, step: :precommit }, block))
+  claim if result is some(outcome) {
+    concludes(view, round, outcome)
+      and view.tree.has(outcome.estimate)
+      and outcome.prevoted == prevoted_now
+  }
+
+  // The estimate is no deeper than it has to be.
+  claim if result is some(outcome) and outcome.estimate != genesis {
+    not rules_out(view, Poll { round, step: :precommit }, outcome.estimate)
+  }
+
+  precommits = Poll { round, step: :precommit }
+  prevoted = try deepest_backed(view, Poll { round, step: :prevote })
+  if not is_stopped_at(view, precommits, prevoted) { return none }
+  Outcome { prevoted, estimate: deepest_possible(view, precommits, prevoted) }
+}
+
+// The deepest ancestor of `start` that the poll hasn't ruled out, or else genesis.
+fn deepest_possible(view: View, poll: Poll, start: BlockId) -> BlockId {
+  proved require view.tree.has(start)
+  claim view.tree.descends(start, result) and view.tree.has(result)
+  claim result == genesis or not rules_out(view, poll, result)
+  claim every block: BlockId {
+    if block > result and view.tree.descends(start, block) { rules_out(view, poll, block) }
+  }
+
+  var at = start, tips = rewound(view.tree, view.ballots(poll), start)
+  while view.tree.parent(at) is some(parent) {
+    invariant view.tree.descends(start, at)
+      and view.tree.has(at)
+      and are_rewound(view, poll, tips, at)
+    invariant every block in 0..=at {
+      view.tree.descends(start, block) == view.tree.descends(at, block)
+    }
+
+    invariant every block: BlockId {
+      if block > at and view.tree.descends(start, block) { rules_out(view, poll, block) }
+    }
+
+    if not is_ruled_out(view, proof_only(poll), tips, at) { break }
+    at = parent
+    tips = rewound(view.tree, tips, parent)
+  }
+
+  at
+}
+
 // The tips are a poll's ballots, each moved back to its first ancestor that's no newer than
 // `limit`.
 spec fn are_rewound(view: View, poll: Poll, tips: [Ballot], limit: BlockId) -> Bool {
@@ -99,6 +208,15 @@ fn support_at(view: View, poll: ProofOnly<Poll>, tips: [Ballot], block: BlockId)
   claim result == view.support(poll, block)
 
   view.committee.weigh(voter => tips[voter] is :double(_, _) or tips[voter] == :single(block))
+}
+
+fn is_ruled_out(view: View, poll: ProofOnly<Poll>, tips: [Ballot], block: BlockId) -> Bool {
+  proved require are_rewound(view, poll, tips, block)
+  claim result == rules_out(view, poll, block)
+
+  against =
+    view.committee.weigh(voter => tips[voter] is not :absent and tips[voter] != :single(block))
+  against >= view.committee.threshold()
 }
 
 proof fn everyone_supports_genesis(view: View, poll: Poll) {
