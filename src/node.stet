@@ -1,0 +1,213 @@
+// The rules that an honest node follows. A node has no clock or network of its own: it's given the
+// time and the messages, and it returns what it wants to send.
+import ./committee { Committee, Voter }
+import ./rounds { Outcome, concludes, deepest_backed, is_stopped_at, outcome_of }
+import ./tree { Block, BlockId, genesis }
+import ./view { Poll, Round, View, Vote }
+
+pub type Tick = Int where it >= 0
+pub type Delay = u32 where it >= 1
+
+pub type Message =
+  | blocks(List<Block>)  // Parents come before their children.
+  | votes(List<Vote>)
+  | proposal(Round, BlockId)
+
+pub data Finality { block: BlockId, round: Round }
+
+pub type Action =
+  | vote(Vote)  // This is for everyone else to hear.
+  | finalize(Finality)
+  | begin_round(round: Round, proposal: BlockId?)  // So is the proposal, if there is one.
+
+pub type Stage = prevoting | precommitting | finishing
+
+pub type Node {
+  pub readonly me: Voter,
+  pub readonly view: View,
+  pub readonly round: Round = 1,
+  pub readonly stage: Stage = :prevoting,
+  pub readonly finality: Finality? = none,
+  max_delay: Delay,  // How long a message should take at most. Only progress depends on it.
+  round_began: Tick = 0,
+  proposals: Map<Round, BlockId> = Map(),
+}
+  claim @me < @view.committee.weights.size
+
+pub fn Node.new(take committee: Committee, me: Voter, max_delay: Delay) -> Node {
+  require me < committee.voter_count()
+
+  Node { me, view: View(committee), max_delay }
+}
+
+pub fn Node.finalized(self) -> BlockId { @finality?.block else genesis }
+
+// Where a writer at this node would put its next block.
+pub fn Node.best_tip(self) -> BlockId { @view.tree.best_tip(@finalized()) }
+
+// The voters take turns to be a round's primary.
+fn Node.primary_of(self, round: Round) -> Voter { (round - 1) % @view.committee.voter_count() }
+
+pub fn Node.receive(edit self, sender: Voter, message: Message) {
+  match message {
+    :blocks(blocks) => for block in blocks { @view.add_block(block) }
+    :votes(votes) => for vote in votes { @accept_vote(vote) }
+    :proposal(round, block) => if sender == @primary_of(round) { @proposals[round] = block }
+  }
+}
+
+fn Node.accept_vote(edit self, vote: Vote) {
+  if vote.voter >= @view.committee.voter_count() { return }
+  if @view.tree.has(vote.block) { @view.count(vote) }
+}
+
+pub spec fn Node.has_voted(self, poll: Poll) -> Bool {
+  if poll.round != @round { return poll.round < @round }
+  @stage is :finishing or (@stage is :precommitting and poll.step is :prevote)
+}
+
+// The block's branch has everything that the round could have finalized.
+pub spec fn builds_on_round(view: View, round: Round, block: BlockId) -> Bool {
+  any outcome: Outcome {
+    concludes(view, round, outcome) and view.tree.descends(block, outcome.estimate)
+  }
+}
+
+// Every vote builds on the round before it, and a precommit is for a block that the prevotes back.
+pub spec fn is_justified(view: View, vote: Vote) -> Bool {
+  round = vote.poll.round
+  view.tree.has(vote.block)
+    and (round == 1 or builds_on_round(view, round - 1, vote.block))
+    and (vote.poll.step is :prevote or view.backs(Poll { round, step: :prevote }, vote.block))
+}
+
+pub spec fn is_final(view: View, finality: Finality) -> Bool {
+  view.tree.has(finality.block)
+    and view.backs(Poll { round: finality.round, step: :precommit }, finality.block)
+}
+
+// Takes the next action that's due. Call it until it returns none.
+pub fn Node.act(edit self, now: Tick) -> Action? {
+  // It never votes twice in one poll, or without the votes that justify it.
+  claim if result is some(:vote(vote)) {
+    vote.voter == @me
+      and not old @has_voted(vote.poll)
+      and @has_voted(vote.poll)
+      and is_justified(old @view, vote)
+  }
+
+  claim every poll: Poll {
+    if old @has_voted(poll) { @has_voted(poll) }
+  }
+
+  // It only finalizes what the precommits back, and never takes a block back.
+  claim if result is some(:finalize(finality)) {
+    @finality == finality
+      and is_final(@view, finality)
+      and @view.tree.descends(finality.block, old @finalized())
+  } else {
+    @finality == old @finality
+  }
+
+  if @new_finality() is some(finality) {
+    @finality = finality
+    return :finalize(finality)
+  }
+
+  match @stage {
+    :prevoting => {
+      vote = try @due_prevote(now)
+      @view.count(vote)
+      @stage = :precommitting
+      :vote(vote)
+    }
+    :precommitting => {
+      vote = try @due_precommit(now)
+      @view.count(vote)
+      @stage = :finishing
+      :vote(vote)
+    }
+    :finishing => {
+      estimate = (try outcome_of(@view, @round)).estimate
+      @round += 1
+      @stage = :prevoting
+      @round_began = now
+      proposes = @primary_of(@round) == @me and estimate > @finalized()
+      if proposes { @proposals[@round] = estimate }
+      :begin_round(@round, if proposes { estimate } else { none })
+    }
+  }
+}
+
+// Late precommits for older rounds are left alone, since whatever a later round finalizes includes
+// their block.
+fn Node.new_finality(self) -> Finality? {
+  claim if result is some(finality) {
+    is_final(@view, finality) and @view.tree.descends(finality.block, @finalized())
+  }
+
+  for round in max(@round - 1, 1)..=@round {
+    block = deepest_backed(@view, Poll { round, step: :precommit }) else continue
+    if block != @finalized() and @view.tree.is_descendant(block, @finalized()) {
+      return Finality { block, round }
+    }
+  }
+
+  none
+}
+
+// This is worked out afresh each time, since late votes can lower the estimate.
+fn Node.last_outcome(self) -> Outcome? {
+  claim if result is some(outcome) {
+    @view.tree.has(outcome.estimate) and (@round == 1 or concludes(@view, @round - 1, outcome))
+  }
+
+  if @round == 1 {
+    Outcome { prevoted: genesis, estimate: genesis }
+  } else {
+    outcome_of(@view, @round - 1)
+  }
+}
+
+// There's no point in waiting once the others have completed the round.
+fn Node.has_waited(self, now: Tick, delays: u8) -> Bool {
+  now - @round_began >= Int(delays) * @max_delay or outcome_of(@view, @round) is not none
+}
+
+fn Node.due_prevote(self, now: Tick) -> Vote? {
+  claim if result is some(vote) {
+    vote.voter == @me
+      and vote.poll == Poll { round: @round, step: :prevote }
+      and is_justified(@view, vote)
+  }
+
+  if not @has_waited(now, 2) { return none }
+  last = try @last_outcome()
+
+  // Nodes can differ on the estimate. The primary's proposal lets them all pick the same branch.
+  var base = last.estimate
+  if @proposals.get(@round) is some(proposal)
+      and @view.tree.is_descendant(last.prevoted, proposal)
+      and @view.tree.is_descendant(proposal, last.estimate) {
+    base = proposal
+  }
+
+  block = @view.tree.best_tip(base)
+  proof @view.tree.descent_is_transitive(block, base, last.estimate)
+  Vote { poll: Poll { round: @round, step: :prevote }, voter: @me, block }
+}
+
+fn Node.due_precommit(self, now: Tick) -> Vote? {
+  claim if result is some(vote) {
+    vote.voter == @me
+      and vote.poll == Poll { round: @round, step: :precommit }
+      and is_justified(@view, vote)
+  }
+
+  prevotes = Poll { round: @round, step: :prevote }
+  block = try deepest_backed(@view, prevotes)
+  if not (is_stopped_at(@view, prevotes, block) or @has_waited(now, 4)) { return none }
+  last = try @last_outcome()
+  if not @view.tree.is_descendant(block, last.estimate) { return none }
+  Vote { poll: Poll { round: @round, step: :precommit }, voter: @me, block }
+}

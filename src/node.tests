@@ -1,0 +1,133 @@
+import ./fixtures { committee_of, forked }
+import ./view { Step }
+
+// Voter 0 of four equal voters, who expects a message to take at most 10 ticks.
+fn node_knowing(parents: [BlockId], me: Voter = 0) -> Node {
+  var node = Node(committee_of([1, 1, 1, 1]), me, 10)
+  node.receive(1, :blocks(List.filled_by(parents.size, at => Block {
+    id: at + 1,
+    parent: parents[at],
+  })))
+
+  node
+}
+
+fn vote_of(voter: Voter, round: Round, step: Step, block: BlockId) -> Vote {
+  Vote { poll: Poll { round, step }, voter, block }
+}
+
+// The other voters, in order, vote for these blocks.
+fn Node.hear(edit self, round: Round, step: Step, blocks: [BlockId]) {
+  for at, block in blocks {
+    voter = if at < @me { at } else { at + 1 }
+    @receive(voter, :votes([vote_of(voter, round, step, block)]))
+  }
+}
+
+fn Node.actions_at(edit self, now: Tick) -> List<Action> {
+  var actions = List<Action>()
+  while @act(now) is some(action) { actions.push(action) }
+  actions
+}
+
+test "one round finalizes a whole branch" {
+  var node = node_knowing(forked)
+  expect node.actions_at(19) == []
+  expect node.actions_at(20) == [:vote(vote_of(0, 1, :prevote, 6))]
+
+  node.hear(1, :prevote, [6, 6])
+  expect node.actions_at(25) == [:vote(vote_of(0, 1, :precommit, 6))]
+
+  node.hear(1, :precommit, [6])
+  expect node.actions_at(28) == []
+
+  node.hear(1, :precommit, [6, 6])
+  expect node.actions_at(30) == [:finalize(Finality { block: 6, round: 1 }), :begin_round(2, none)]
+  expect node.actions_at(49) == []
+  expect node.actions_at(50) == [:vote(vote_of(0, 2, :prevote, 6))]
+}
+
+test "a precommit waits while the prevotes could still go deeper" {
+  var node = node_knowing(forked)
+  _ = node.actions_at(20)
+  node.hear(1, :prevote, [6, 2])
+  expect node.actions_at(39) == []
+  expect node.actions_at(40) == [:vote(vote_of(0, 1, :precommit, 2))]
+}
+
+test "a node that's behind doesn't wait in a round that's complete" {
+  var node = node_knowing(forked)
+  node.hear(1, :prevote, [5, 5, 5])
+  node.hear(1, :precommit, [5, 5, 5])
+  expect node.actions_at(0) == [
+    :finalize(Finality { block: 5, round: 1 }),
+    :vote(vote_of(0, 1, :prevote, 6)),
+    :vote(vote_of(0, 1, :precommit, 5)),
+    :begin_round(2, none),
+  ]
+}
+
+// Round 1 prevotes block 5, on the shorter branch. The node precommits it, and two others only
+// precommit block 1, so it has begun round 2 with the estimate 5.
+fn node_in_round_two(me: Voter = 0) -> Node {
+  var node = node_knowing(forked, me)
+  node.hear(1, :prevote, [5, 5, 5])
+  _ = node.actions_at(20)
+  node.hear(1, :precommit, [1, 1])
+  expect node.actions_at(30).last() == :begin_round(2, if me == 1 { 5 } else { none })
+  expect node.finalized() == 1
+  node
+}
+
+test "the next prevote stays on a branch that might have been finalized" {
+  var node = node_in_round_two(each(0, 1))
+  expect node.actions_at(50) == [:vote(vote_of(node.me, 2, :prevote, 5))]
+}
+
+test "a late precommit that rules a branch out frees the next prevote" {
+  var node = node_in_round_two()
+  node.hear(1, :precommit, [1, 1, 1])
+  expect node.actions_at(50) == [:vote(vote_of(0, 2, :prevote, 6))]
+}
+
+test "a precommit waits for prevotes that include the estimate" {
+  var node = node_in_round_two()
+  _ = node.actions_at(50)
+  node.hear(2, :prevote, [6, 6, 6])
+  expect node.actions_at(999) == []
+
+  node.hear(1, :precommit, [1, 1, 1])
+  expect node.actions_at(999) == [:vote(vote_of(0, 2, :precommit, 6))]
+}
+
+fn prevote_after_proposal(sender: Voter, proposal: BlockId) -> BlockId? {
+  var node = node_knowing(forked + [1])
+  node.hear(1, :prevote, [4, 4, 4])
+  node.hear(1, :precommit, [1, 1, 1])
+  _ = node.actions_at(0)
+  node.receive(sender, :proposal(2, proposal))
+  if node.act(20) is some(:vote(vote)) { vote.block } else { none }
+}
+
+test "only the primary's proposal is followed, and only up to the last prevoted block" {
+  expect prevote_after_proposal(1, 4) == 5
+  expect prevote_after_proposal(2, 4) == 6
+  expect prevote_after_proposal(1, each(0, 5, 7, 99)) == 6
+}
+
+test "a finalized block is kept, even if everyone else turns to another branch" {
+  var node = node_knowing(forked)
+  for (round, block) in [(1, 5), (2, 6)] {
+    node.hear(round, :prevote, [block; 3])
+    node.hear(round, :precommit, [block; 3])
+  }
+
+  _ = node.actions_at(999)
+  expect node.finalized() == 5
+}
+
+test "a vote from outside the committee is ignored" {
+  var node = node_knowing(forked)
+  node.receive(1, :votes([vote_of(4, 1, :prevote, 6)]))
+  expect node.view.tally(Poll { round: 1, step: :prevote }, genesis) == 0
+}
