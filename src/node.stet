@@ -12,6 +12,7 @@ pub type Message =
   | blocks(List<Block>)  // Parents come before their children.
   | votes(List<Vote>)
   | proposal(Round, BlockId)
+  | fetch(wanted: List<BlockId>, known: BlockId)  // Asks for blocks, with their ancestry.
 
 pub data Finality { block: BlockId, round: Round }
 
@@ -31,6 +32,7 @@ pub type Node {
   max_delay: Delay,  // How long a message should take at most. Only progress depends on it.
   round_began: Tick = 0,
   proposals: Map<Round, BlockId> = Map(),
+  pub readonly waiting: Set<Vote> = Set(),  // Votes for blocks that aren't known yet.
 }
   claim @me < @view.committee.weights.size
 
@@ -48,17 +50,41 @@ pub fn Node.best_tip(self) -> BlockId { @view.tree.best_tip(@finalized()) }
 // The voters take turns to be a round's primary.
 fn Node.primary_of(self, round: Round) -> Voter { (round - 1) % @view.committee.voter_count() }
 
-pub fn Node.receive(edit self, sender: Voter, message: Message) {
+// Returns the reply to the sender, if there is one.
+pub fn Node.receive(edit self, sender: Voter, message: Message) -> ignorable Message? {
   match message {
-    :blocks(blocks) => for block in blocks { @view.add_block(block) }
-    :votes(votes) => for vote in votes { @accept_vote(vote) }
-    :proposal(round, block) => if sender == @primary_of(round) { @proposals[round] = block }
+    :blocks(blocks) => {
+      @accept_blocks(blocks)
+      @fetch_unknown(blocks.map(block => block.id))
+    }
+    :votes(votes) => {
+      for vote in votes { @accept_vote(vote) }
+      @fetch_unknown(votes.map(vote => vote.block))
+    }
+    :proposal(round, block) => {
+      if sender == @primary_of(round) { @proposals[round] = block }
+      none
+    }
+    :fetch(wanted, known) => {
+      blocks = @view.tree.ancestry(wanted, known)
+      if blocks.is_empty() { none } else { :blocks(blocks) }
+    }
   }
+}
+
+fn Node.accept_blocks(edit self, blocks: [Block]) {
+  for block in blocks { @view.add_block(block) }
+  for vote in replace(edit @waiting, Set()) { @accept_vote(vote) }
 }
 
 fn Node.accept_vote(edit self, vote: Vote) {
   if vote.voter >= @view.committee.voter_count() { return }
-  if @view.tree.has(vote.block) { @view.count(vote) }
+  if @view.tree.has(vote.block) { @view.count(vote) } else { @waiting.add(vote) }
+}
+
+fn Node.fetch_unknown(self, ids: [BlockId]) -> Message? {
+  wanted = Set.of(ids.filter(id => not @view.tree.has(id))).keys()
+  if wanted.is_empty() { none } else { :fetch(wanted, @finalized()) }
 }
 
 pub spec fn Node.has_voted(self, poll: Poll) -> Bool {

@@ -131,3 +131,38 @@ test "a vote from outside the committee is ignored" {
   node.receive(1, :votes([vote_of(4, 1, :prevote, 6)]))
   expect node.view.tally(Poll { round: 1, step: :prevote }, genesis) == 0
 }
+
+test "votes for an unknown block wait until its whole ancestry has been fetched" {
+  precommits = Poll { round: 1, step: :precommit }
+  var node = node_knowing([0])
+  node.hear(1, :precommit, [6, 6])
+  request = node.receive(3, :votes([vote_of(3, 1, :precommit, 6)])) else panic("it should fetch")
+  expect request == :fetch([6], genesis)
+
+  // The block alone isn't enough, and nor is the block with a part of its ancestry.
+  expect node.receive(3, :blocks([Block { id: 6, parent: 3 }])) == :fetch([6], genesis)
+  node.receive(3, :blocks([Block { id: 3, parent: 2 }, Block { id: 6, parent: 3 }]))
+  expect node.view.tally(precommits, genesis) == 0 and node.actions_at(0) == []
+
+  var peer = node_knowing(forked, 3)
+  reply = peer.receive(0, request) else panic("the peer has the block")
+  expect node.receive(3, reply) is none
+  expect node.waiting.is_empty() and node.view.tally(precommits, 6) == 3
+  expect node.actions_at(0) == [:finalize(Finality { block: 6, round: 1 })]
+}
+
+test "a waiting vote doesn't make its voter a double voter until its block arrives" {
+  prevotes = Poll { round: 1, step: :prevote }
+  var node = node_knowing([0])
+  node.hear(1, :prevote, [1])
+  node.hear(1, :prevote, [2])
+  expect node.view.ballots(prevotes)[1] == :single(1)
+
+  node.receive(1, :blocks([Block { id: 2, parent: genesis }]))
+  expect node.view.ballots(prevotes)[1] == :double(1, 2)
+}
+
+test "a node doesn't answer a fetch for blocks that it lacks" {
+  var node = node_knowing([0])
+  expect node.receive(1, :fetch([2], genesis)) is none
+}

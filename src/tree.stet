@@ -105,6 +105,22 @@ pub fn Tree.best_tip(self, base: BlockId) -> BlockId {
   tip
 }
 
+// The wanted blocks and their ancestors, oldest first, for someone who already has the path to
+// `known`. Wanted blocks that this tree doesn't have are left out.
+pub fn Tree.ancestry(self, wanted: [BlockId], known: BlockId) -> List<Block> {
+  var found = Set<Block>()
+  for tip in wanted {
+    var id = tip, shared = known
+    while @parent(id) is some(parent) {
+      shared = @rewind(shared, id)
+      if shared == id or not found.add(Block { id, parent }) { break }
+      id = parent
+    }
+  }
+
+  found.keys().sorted_by(block => block.id)
+}
+
 pub proof fn Tree.descent_is_transitive(self, a: BlockId, b: BlockId, c: BlockId) {
   claim if @descends(a, b) and @descends(b, c) { @descends(a, c) }
 }

@@ -35,3 +35,10 @@ test "ancestry and best tips match a list of paths" (shape: List<u8>, pick: u8) 
 
   expect tree.best_tip(base) == best
 }
+
+test "an ancestry has just what the asker lacks, oldest first" {
+  tree = tree_of(forked)
+  expect tree.ancestry([6, 5, 3], 2).map(block => block.id) == [3, 4, 5, 6]
+  expect tree.ancestry([5, 99], 98).map(block => block.id) == [1, 4, 5]
+  expect tree.ancestry([2], 6) == []
+}
