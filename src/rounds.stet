@@ -207,7 +207,7 @@ fn support_at(view: View, poll: ProofOnly<Poll>, tips: [Ballot], block: BlockId)
   proved require are_rewound(view, poll, tips, block)
   claim result == view.support(poll, block)
 
-  view.committee.weigh(voter => tips[voter] is :double(_, _) or tips[voter] == :single(block))
+  view.committee.weigh(voter => tips[voter].covers(block))
 }
 
 fn is_ruled_out(view: View, poll: ProofOnly<Poll>, tips: [Ballot], block: BlockId) -> Bool {

@@ -22,6 +22,11 @@ pub fn Ballot.names(self, block: BlockId) -> Bool {
   }
 }
 
+// Whether the ballot already tells us all that a vote for this block would.
+pub fn Ballot.covers(self, block: BlockId) -> Bool {
+  self is :double(_, _) or self == :single(block)
+}
+
 pub fn Ballot.with_vote(self, block: BlockId) -> Ballot {
   match self {
     :absent => :single(block)
@@ -83,6 +88,14 @@ pub fn View.ballots(self, poll: Poll) -> List<Ballot> {
   claim every voter, ballot in result { ballot == @ballot(poll, voter) }
 
   @polls.get(poll) else List.filled(@committee.voter_count(), Ballot.absent)
+}
+
+pub fn View.covers(self, vote: Vote) -> Bool {
+  claim result == @ballot(vote.poll, vote.voter).covers(vote.block)
+
+  @polls.get(vote.poll) is some(ballots)
+    and vote.voter < ballots.size
+    and ballots[vote.voter].covers(vote.block)
 }
 
 pub fn View.add_block(edit self, block: Block) {
