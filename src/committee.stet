@@ -54,3 +54,17 @@ pub proof fn Committee.more_voters_weigh_more(self, few: fn(Int) -> Bool, many: 
 
   claim @weight_of(few) <= @weight_of(many)
 }
+
+// Two groups can only outweigh the whole committee by the weight that they have in common.
+pub proof fn Committee.overlap_weighs_the_excess(
+  self,
+  first: fn(Int) -> Bool,
+  second: fn(Int) -> Bool,
+  common: fn(Int) -> Bool,
+) {
+  claim if every voter in 0..@weights.size {
+    if first(voter) and second(voter) { common(voter) }
+  } {
+    @weight_of(first) + @weight_of(second) <= @total + @weight_of(common)
+  }
+}

@@ -150,3 +150,20 @@ pub fn View.tally(self, poll: Poll, block: BlockId) -> Int {
     :double(_, _) => true
   })
 }
+
+// A vote for a block also supports all its ancestors.
+pub proof fn View.ancestors_have_the_support(self, poll: Poll, block: BlockId, ancestor: BlockId) {
+  require @tree.descends(block, ancestor)
+  claim @support(poll, ancestor) >= @support(poll, block)
+
+  prove every tip: BlockId {
+    if @tree.descends(tip, block) { @tree.descends(tip, ancestor) }
+  } by {
+    @tree.descent_is_transitive(tip, block, ancestor)
+  }
+
+  @committee.more_voters_weigh_more(
+    voter => @ballot(poll, voter).supports(@tree, block),
+    voter => @ballot(poll, voter).supports(@tree, ancestor),
+  )
+}
