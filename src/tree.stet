@@ -50,6 +50,12 @@ pub spec fn Tree.on_one_path(self, a: BlockId, b: BlockId) -> Bool {
   @descends(a, b) or @descends(b, a)
 }
 
+pub spec fn Tree.includes(self, part: Tree) -> Bool {
+  every id: BlockId {
+    if part.parent(id) is some(parent) { @parent(id) == parent }
+  }
+}
+
 pub fn Tree.can_add(self, block: Block) -> Bool { not @has(block.id) and @has(block.parent) }
 
 // Adds the block if it's new and its parent is known.
@@ -132,4 +138,12 @@ pub proof fn Tree.ancestors_line_up(self, id: BlockId, a: BlockId, b: BlockId) {
 
 pub proof fn Tree.is_rooted(self, id: BlockId) {
   claim if @has(id) { @descends(id, genesis) }
+}
+
+pub proof fn Tree.agrees_on_ancestry(self, part: Tree, id: BlockId, ancestor: BlockId) {
+  require @includes(part), part.has(id)
+  decreases id
+  claim @has(id) and @descends(id, ancestor) == part.descends(id, ancestor)
+
+  if part.parent(id) is some(parent) { @agrees_on_ancestry(part, parent, ancestor) }
 }

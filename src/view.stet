@@ -27,6 +27,10 @@ pub fn Ballot.covers(self, block: BlockId) -> Bool {
   self is :double(_, _) or self == :single(block)
 }
 
+pub spec fn Ballot.includes(self, part: Ballot) -> Bool {
+  part is :absent or self is :double(_, _) or self == part
+}
+
 pub fn Ballot.with_vote(self, block: BlockId) -> Ballot {
   match self {
     :absent => :single(block)
@@ -96,6 +100,13 @@ pub fn View.covers(self, vote: Vote) -> Bool {
   @polls.get(vote.poll) is some(ballots)
     and vote.voter < ballots.size
     and ballots[vote.voter].covers(vote.block)
+}
+
+// This view has seen all that `part` has, and perhaps more.
+pub spec fn View.includes(self, part: View) -> Bool {
+  @committee == part.committee
+    and @tree.includes(part.tree)
+    and every poll: Poll, voter: Voter { @ballot(poll, voter).includes(part.ballot(poll, voter)) }
 }
 
 pub fn View.add_block(edit self, block: Block) {
