@@ -46,13 +46,7 @@ pub fn Cluster.sign(edit self, vote: Vote) {
 
 // This stands in for hashes and signatures: nobody can give a block another parent, or vote in an
 // honest voter's name.
-pub fn Cluster.is_genuine(self, message: Message) -> Bool {
-  match message {
-    :blocks(blocks) => blocks.all(block => @world.tree.parent(block.id) == block.parent)
-    :votes(votes) => votes.all(vote => @world.covers(vote))
-    :proposal(_, _) | :fetch(_, _) => true
-  }
-}
+pub fn Cluster.is_genuine(self, message: Message) -> Bool { message.is_within(@world) }
 
 // Returns the receiver's reply.
 pub fn Cluster.deliver(

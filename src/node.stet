@@ -35,6 +35,7 @@ pub type Node {
   pub readonly waiting: Set<Vote> = Set(),  // Votes for blocks that aren't known yet.
 }
   claim @me < @view.committee.weights.size
+  claim every vote in @waiting { vote.voter < @view.committee.weights.size }
 
 pub fn Node.new(take committee: Committee, me: Voter, max_delay: Delay) -> Node {
   require me < committee.voter_count()
@@ -50,15 +51,59 @@ pub fn Node.best_tip(self) -> BlockId { @view.tree.best_tip(@finalized()) }
 // The voters take turns to be a round's primary.
 fn Node.primary_of(self, round: Round) -> Voter { (round - 1) % @view.committee.voter_count() }
 
+// The world has every block and vote that the node has, whether it's counted or waiting.
+pub spec fn Node.is_within(self, world: View) -> Bool {
+  world.includes(@view) and every vote in @waiting { world.covers(vote) }
+}
+
+// The world has every block and vote in the message.
+pub fn Message.is_within(self, world: View) -> Bool {
+  match self {
+    :blocks(blocks) => blocks.all(block => world.tree.parent(block.id) == block.parent)
+    :votes(votes) => votes.all(vote => world.covers(vote))
+    :proposal(_, _) | :fetch(_, _) => true
+  }
+}
+
+// The vote is counted if its block is known, and otherwise it's waiting.
+pub spec fn Node.holds(self, vote: Vote) -> Bool {
+  if @view.tree.has(vote.block) { @view.covers(vote) } else { @waiting.has(vote) }
+}
+
+pub spec fn Node.is_as_far_as(self, other: Node) -> Bool {
+  @me == other.me
+    and @round == other.round
+    and @stage == other.stage
+    and @finality == other.finality
+}
+
 // Returns the reply to the sender, if there is one.
 pub fn Node.receive(edit self, sender: Voter, message: Message) -> ignorable Message? {
+  claim @is_as_far_as(old self)
+
+  // It makes nothing up.
+  claim every world: View {
+    if old @is_within(world) and message.is_within(world) { @is_within(world) }
+  }
+
+  // It loses no vote, and counts a waiting one as soon as its block arrives.
+  claim every vote: Vote {
+    if old @holds(vote) { @holds(vote) }
+  }
+
+  claim if message is :votes(votes) {
+    every vote in votes {
+      if vote.voter < @view.committee.weights.size { @holds(vote) }
+    }
+  }
+
   match message {
     :blocks(blocks) => {
       @accept_blocks(blocks)
       @fetch_unknown(blocks.map(block => block.id))
     }
     :votes(votes) => {
-      for vote in votes { @accept_vote(vote) }
+      @accept_votes(votes)
       @fetch_unknown(votes.map(vote => vote.block))
     }
     :proposal(round, block) => {
@@ -73,13 +118,71 @@ pub fn Node.receive(edit self, sender: Voter, message: Message) -> ignorable Mes
 }
 
 fn Node.accept_blocks(edit self, blocks: [Block]) {
-  for block in blocks { @view.add_block(block) }
-  for vote in replace(edit @waiting, Set()) { @accept_vote(vote) }
+  claim @is_as_far_as(old self)
+  claim every world: View {
+    if old @is_within(world)
+        and every block in blocks { world.tree.parent(block.id) == block.parent } {
+      @is_within(world)
+    }
+  }
+
+  claim every vote: Vote {
+    if old @holds(vote) { @holds(vote) }
+  }
+
+  for block in blocks {
+    invariant @view.committee == old @view.committee
+    invariant every poll: Poll, voter: Voter {
+      @view.ballot(poll, voter) == old @view.ballot(poll, voter)
+    }
+
+    invariant every world: View {
+      if world.tree.includes(old @view.tree)
+          and every each in blocks { world.tree.parent(each.id) == each.parent } {
+        world.tree.includes(@view.tree)
+      }
+    }
+
+    invariant @view.tree.includes(old @view.tree)
+
+    @view.add_block(block)
+  }
+
+  waited = @waiting.keys()
+  @waiting.clear()
+  @accept_votes(waited)
 }
 
-fn Node.accept_vote(edit self, vote: Vote) {
-  if vote.voter >= @view.committee.voter_count() { return }
-  if @view.tree.has(vote.block) { @view.count(vote) } else { @waiting.add(vote) }
+fn Node.accept_votes(edit self, votes: [Vote]) {
+  claim @is_as_far_as(old self)
+    and @view.committee == old @view.committee
+    and identical(@view.tree, old @view.tree)
+  claim every world: View {
+    if old @is_within(world) and every vote in votes { world.covers(vote) } { @is_within(world) }
+  }
+
+  claim every vote: Vote {
+    if old @holds(vote) or (votes.has(vote) and vote.voter < @view.committee.weights.size) {
+      @holds(vote)
+    }
+  }
+
+  for at, vote in votes {
+    invariant @view.committee == old @view.committee and identical(@view.tree, old @view.tree)
+    invariant every each in @waiting { each.voter < @view.committee.weights.size }
+    invariant every world: View {
+      if old @is_within(world) and every each in votes { world.covers(each) } { @is_within(world) }
+    }
+
+    invariant every each: Vote {
+      if old @holds(each) or (votes[..at].has(each) and each.voter < @view.committee.weights.size) {
+        @holds(each)
+      }
+    }
+
+    if vote.voter >= @view.committee.voter_count() { continue }
+    if @view.tree.has(vote.block) { @view.count(vote) } else { @waiting.add(vote) }
+  }
 }
 
 fn Node.fetch_unknown(self, ids: [BlockId]) -> Message? {
@@ -133,6 +236,15 @@ pub fn Node.act(edit self, now: Tick) -> Action? {
       and @view.tree.descends(finality.block, old @finalized())
   } else {
     @finality == old @finality
+  }
+
+  // Its own vote is all that it adds to its view.
+  claim @me == old @me
+  claim every world: View {
+    if old @is_within(world)
+        and (result is not some(:vote(_)) or (result is some(:vote(vote)) and world.covers(vote))) {
+      @is_within(world)
+    }
   }
 
   if @new_finality() is some(finality) {
