@@ -1,29 +1,72 @@
 // The honest nodes, and a record of everything that anyone has written or signed. Whoever drives a
 // cluster plays the network, the clock, the writers and the dishonest voters.
 import ./committee { Committee, Voter }
-import ./node { Action, Delay, Message, Node, Tick }
+import ./growth { conclusions_survive }
+import ./node { Action, Delay, Message, Node, Tick, is_final }
+import ./safety { final_blocks_line_up, is_lawful, is_under_a_third }
 import ./tree { Block, BlockId, genesis }
-import ./view { View, Vote }
+import ./view { Poll, View, Vote }
 
 pub type Cluster {
-  pub readonly nodes: Map<Voter, Node>,  // A dishonest voter has no node.
+  pub readonly dishonest: List<Voter>,
+  pub readonly nodes: Map<Voter, Node>,  // One for each of the other voters.
   pub readonly world: View,              // No node can see this.
   pub readonly newest_block: BlockId = genesis,
 }
+  claim every voter, node in @nodes { node.me == voter and is_in_step(node, @world) }
+  claim every voter in @dishonest { not @nodes.has(voter) }
+  claim is_lawful(@world, @dishonest)
+
+  // No block is ever taken back, so the path through the latest ones has all that were finalized.
+  claim every method {
+    @dishonest == old @dishonest
+      and @world.includes(old @world)
+      and every voter, earlier in old @nodes {
+        @nodes.get(voter) is some(node)
+          and node.view.tree.descends(node.finalized(), earlier.finalized())
+      }
+  }
+
+// The world has all that the node has, and no vote of the node's that it has yet to cast.
+spec fn is_in_step(node: Node, world: View) -> Bool {
+  node.is_within(world)
+    and (node.finality is none or (node.finality is some(finality) and is_final(world, finality)))
+    and every poll: Poll {
+      node.has_voted(poll) or world.ballot(poll, node.me) is :absent
+    }
+}
+
+// This holds for every cluster, and so after any calls of its methods in any order.
+pub proof fn finalized_blocks_lie_on_one_path(cluster: Cluster, a: Voter, b: Voter) {
+  require is_under_a_third(cluster.world.committee, cluster.dishonest)
+  require cluster.nodes.has(a), cluster.nodes.has(b)
+  claim cluster.world.tree.on_one_path(cluster.nodes[a].finalized(), cluster.nodes[b].finalized())
+
+  cluster.world.tree.is_rooted(cluster.nodes[a].finalized())
+  cluster.world.tree.is_rooted(cluster.nodes[b].finalized())
+  if cluster.nodes[a].finality is some(first) and cluster.nodes[b].finality is some(second) {
+    final_blocks_line_up(cluster.world, cluster.dishonest, first, second)
+  }
+}
 
 pub fn Cluster.new(committee: Committee, dishonest: [Voter], max_delay: Delay) -> Cluster {
+  claim result.world.committee == committee and result.dishonest == dishonest
+  claim every voter in 0..committee.weights.size {
+    result.nodes.has(voter) == not dishonest.has(voter)
+  }
+
   var nodes = Map<Voter, Node>()
   for voter in 0..committee.voter_count() {
     if not dishonest.has(voter) { nodes[voter] = Node(committee, voter, max_delay) }
   }
 
-  Cluster { nodes, world: View(committee) }
+  Cluster { dishonest, nodes, world: View(committee) }
 }
 
 pub fn Cluster.is_honest(self, voter: Voter) -> Bool { @nodes.has(voter) }
 
 pub fn Cluster.dishonest_weight(self) -> Int {
-  @world.committee.weigh(voter => not @is_honest(voter))
+  @world.committee.weigh(voter => @dishonest.has(voter))
 }
 
 // No node knows the block until it's delivered.
@@ -32,16 +75,20 @@ pub fn Cluster.write_block(edit self, parent: BlockId) -> Block {
 
   @newest_block += 1
   block = Block { id: @newest_block, parent }
+  spec before = @world
   @world.add_block(block)
+  proof conclusions_survive(@world, before)
   block
 }
 
 // A dishonest voter can sign a vote for any block, as often as it likes.
 pub fn Cluster.sign(edit self, vote: Vote) {
-  require vote.voter < @world.committee.voter_count() and not @is_honest(vote.voter)
+  require vote.voter < @world.committee.voter_count() and @dishonest.has(vote.voter)
   require @world.tree.has(vote.block)
 
+  spec before = @world
   @world.count(vote)
+  proof conclusions_survive(@world, before)
 }
 
 // This stands in for hashes and signatures: nobody can give a block another parent, or vote in an
@@ -63,13 +110,30 @@ pub fn Cluster.deliver(
 pub fn Cluster.act(edit self, voter: Voter, now: Tick) -> Action? {
   require @is_honest(voter)
 
-  action = try @nodes[voter].act(now)
-  if action is :vote(vote) { @world.count(vote) }
+  spec before = @world
+  spec seen = @nodes[voter].view
+  action = @nodes[voter].act(now)
+  proof conclusions_survive(before, seen)
+  if action is some(:vote(vote)) {
+    @world.count(vote)
+    proof conclusions_survive(@world, before)
+    prove @world.covers(vote)
+  }
+
+  prove (old @nodes)[voter].is_within(@world)
+  prove @nodes[voter].is_within(@world)
+  proof conclusions_survive(@world, @nodes[voter].view)
   action
 }
 
 // Two honest voters whose finalized blocks aren't on one path.
 pub fn Cluster.conflict(self) -> (Voter, Voter)? {
+  claim (result is none) == every a, _ in @nodes {
+    every b, _ in @nodes {
+      @world.tree.on_one_path(@nodes[a].finalized(), @nodes[b].finalized())
+    }
+  }
+
   furthest = try @nodes.keys().max_by(voter => @nodes[voter].finalized())
   for voter, node in @nodes {
     if not @world.tree.is_descendant(@nodes[furthest].finalized(), node.finalized()) {

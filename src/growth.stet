@@ -1,11 +1,30 @@
 // Whatever a node concludes from its own view is still true in any view that includes it. Nothing
 // here runs.
-import ./node { Finality, builds_on_round, is_final, is_justified }
+import ./node { Finality, Node, builds_on_round, is_final, is_justified }
 import ./rounds { Outcome, concludes, goes_no_further, opposes, rules_out, stops_at }
 import ./tree { BlockId }
 import ./view { Poll, Round, View, Vote }
 
-pub proof fn stays_justified(whole: View, part: View, vote: Vote) {
+pub proof fn conclusions_survive(whole: View, part: View) {
+  require whole.includes(part)
+  claim every node: Node {
+    if node.is_within(part) { node.is_within(whole) }
+  }
+
+  claim every vote: Vote {
+    if is_justified(part, vote) { is_justified(whole, vote) }
+  } by {
+    stays_justified(whole, part, vote)
+  }
+
+  claim every finality: Finality {
+    if is_final(part, finality) { is_final(whole, finality) }
+  } by {
+    stays_final(whole, part, finality)
+  }
+}
+
+proof fn stays_justified(whole: View, part: View, vote: Vote) {
   require whole.includes(part), is_justified(part, vote)
   claim is_justified(whole, vote)
 
@@ -14,7 +33,7 @@ pub proof fn stays_justified(whole: View, part: View, vote: Vote) {
   if round > 1 { stays_built_on(whole, part, round - 1, vote.block) }
 }
 
-pub proof fn stays_final(whole: View, part: View, finality: Finality) {
+proof fn stays_final(whole: View, part: View, finality: Finality) {
   require whole.includes(part), is_final(part, finality)
   claim is_final(whole, finality)
 
