@@ -13,6 +13,7 @@ pub type Message =
   | votes(List<Vote>)
   | proposal(Round, BlockId)
   | fetch(wanted: List<BlockId>, known: BlockId)  // Asks for blocks, with their ancestry.
+  | catch_up(Round)  // Asks for the votes that a node in this round needs.
 
 pub data Finality { block: BlockId, round: Round }
 
@@ -61,7 +62,7 @@ pub fn Message.is_within(self, world: View) -> Bool {
   match self {
     :blocks(blocks) => blocks.all(block => world.tree.parent(block.id) == block.parent)
     :votes(votes) => votes.all(vote => world.covers(vote))
-    :proposal(_, _) | :fetch(_, _) => true
+    :proposal(_, _) | :fetch(_, _) | :catch_up(_) => true
   }
 }
 
@@ -114,7 +115,20 @@ pub fn Node.receive(edit self, sender: Voter, message: Message) -> ignorable Mes
       blocks = @view.tree.ancestry(wanted, known)
       if blocks.is_empty() { none } else { :blocks(blocks) }
     }
+    :catch_up(round) => {
+      var votes = List<Vote>()
+      for each in max(round - 1, 1)..=@round { votes.append(@view.votes_in(each)) }
+      if votes.is_empty() { none } else { :votes(votes) }
+    }
   }
+}
+
+// What to ask some peer now and then. This repairs lost messages, and brings together the votes
+// that a double voter sent to different nodes.
+pub fn Node.requests(self) -> List<Message> {
+  var requests: List<Message> = [:catch_up(@round)]
+  if @fetch_unknown(@waiting.map(vote => vote.block)) is some(fetch) { requests.push(fetch) }
+  requests
 }
 
 fn Node.accept_blocks(edit self, blocks: [Block]) {

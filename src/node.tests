@@ -166,3 +166,43 @@ test "a node doesn't answer a fetch for blocks that it lacks" {
   var node = node_knowing([0])
   expect node.receive(1, :fetch([2], genesis)) is none
 }
+
+// Sends the node's requests to a peer, and passes replies back and forth until they stop.
+fn Node.ask(edit self, edit peer: Node) {
+  for request in @requests() {
+    var next: Message? = request
+    while next is some(question) and peer.receive(@me, question) is some(answer) {
+      next = @receive(peer.me, answer)
+    }
+  }
+}
+
+test "a node that missed everything catches up from one peer" {
+  var peer = node_knowing(forked, 3), node = node_knowing([])
+  for (round, block) in [(1, 1), (2, 2), (3, 6)] {
+    for voter in [1, 2, 3] {
+      peer.receive(voter, :votes(Step.all.map(step => vote_of(voter, round, step, block))))
+    }
+  }
+
+  _ = peer.actions_at(0)
+  node.ask(edit peer)
+  _ = node.actions_at(0)
+  expect node.round == 4 and node.finalized() == 6
+}
+
+test "asking a peer uncovers a double vote" {
+  var peer = node_knowing(forked, 3), node = node_knowing(forked)
+  peer.receive(1, :votes([vote_of(1, 1, :prevote, 5)]))
+  node.receive(1, :votes([vote_of(1, 1, :prevote, 6)]))
+  node.ask(edit peer)
+  expect node.view.ballots(Poll { round: 1, step: :prevote })[1] == :double(6, 5)
+}
+
+test "a fetch that went unanswered is tried again" {
+  var peer = node_knowing(forked, 3), node = node_knowing([])
+  node.hear(1, :prevote, [5])
+  node.ask(edit peer)
+  expect node.view.tally(Poll { round: 1, step: :prevote }, 4) == 1
+  expect node.requests() == [:catch_up(1)]
+}

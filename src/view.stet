@@ -14,11 +14,11 @@ pub data Vote { poll: Poll, voter: Voter, block: BlockId }
 // add nothing.
 pub type Ballot = absent | single(BlockId) | double(BlockId, BlockId)
 
-pub fn Ballot.names(self, block: BlockId) -> Bool {
+fn Ballot.blocks(self) -> List<BlockId> {
   match self {
-    :absent => false
-    :single(only) => block == only
-    :double(first, second) => block == first or block == second
+    :absent => []
+    :single(only) => [only]
+    :double(first, second) => [first, second]
   }
 }
 
@@ -92,6 +92,18 @@ pub fn View.ballots(self, poll: Poll) -> List<Ballot> {
   claim every voter, ballot in result { ballot == @ballot(poll, voter) }
 
   @polls.get(poll) else List.filled(@committee.voter_count(), Ballot.absent)
+}
+
+pub fn View.votes_in(self, round: Round) -> List<Vote> {
+  var votes = List<Vote>()
+  for step in Step.all {
+    poll = Poll { round, step }
+    for voter, ballot in @ballots(poll) {
+      for block in ballot.blocks() { votes.push(Vote { poll, voter, block }) }
+    }
+  }
+
+  votes
 }
 
 pub fn View.covers(self, vote: Vote) -> Bool {
