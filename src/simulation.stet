@@ -6,6 +6,14 @@ import ./committee { Committee, Voter }
 import ./network { Conditions, Envelope, Network, Percent }
 import ./node { Delay, Finality, Message, Tick }
 import ./tree { BlockId, genesis }
+import ./view { Vote }
+
+// The double voters see each honest vote as it's cast, and send that voter a vote of their own in
+// the same poll. They never answer a request.
+pub type Tactic =
+  | echo     // vote for whatever each node voted for
+  | scatter  // vote for a different random block to each node
+  | silent   // don't vote at all
 
 pub data Scenario {
   committee: Committee,
@@ -14,6 +22,8 @@ pub data Scenario {
   block_interval: Delay,
   forks: Percent,  // How often two writers write in the same tick.
   seed: Int,
+  double_voters: List<Voter> = [],
+  tactic: Tactic = :echo,
 }
 
 // A node finalized `block_count` blocks that no node had finalized before.
@@ -29,9 +39,11 @@ pub type Simulation {
 }
 
 pub fn run(scenario: Scenario) -> Simulation {
+  require any voter in 0..scenario.committee.voter_count() { not scenario.double_voters.has(voter) }
+
   var simulation = Simulation {
     scenario,
-    cluster: Cluster(scenario.committee, [], scenario.conditions.max_delay),
+    cluster: Cluster(scenario.committee, scenario.double_voters, scenario.conditions.max_delay),
     network: Network(scenario.conditions, random.stream(scenario.seed, 0)),
     rng: random.stream(scenario.seed, 1),
   }
@@ -51,6 +63,7 @@ fn Simulation.tick(edit self) {
 }
 
 fn Simulation.deliver(edit self, envelope: Envelope) {
+  if not @cluster.is_honest(envelope.receiver) { return }
   if @cluster.deliver(envelope.sender, envelope.receiver, envelope.message) is some(reply) {
     @send(envelope.receiver, envelope.sender, reply)
   }
@@ -82,12 +95,27 @@ fn Simulation.write_blocks(edit self) {
 fn Simulation.let_act(edit self, voter: Voter) {
   while @cluster.act(voter, @now) is some(action) {
     match action {
-      :vote(vote) => @broadcast(voter, :votes([vote]))
+      :vote(vote) => {
+        @broadcast(voter, :votes([vote]))
+        for liar in copy @cluster.dishonest { @mislead(liar, vote) }
+      }
       :finalize(finality) => @record(finality)
       :begin_round(round, some(block)) => @broadcast(voter, :proposal(round, block))
       :begin_round(_, none) => {}
     }
   }
+}
+
+fn Simulation.mislead(edit self, liar: Voter, heard: Vote) {
+  block = match @scenario.tactic {
+    :echo => heard.block
+    :scatter => @rng.between(@cluster.nodes[heard.voter].finalized(), @cluster.newest_block)
+    :silent => return
+  }
+
+  lie = Vote { poll: heard.poll, voter: liar, block }
+  @cluster.sign(lie)
+  @send(liar, heard.voter, :votes([lie]))
 }
 
 fn Simulation.ask_a_peer(edit self, voter: Voter) {

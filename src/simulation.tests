@@ -1,6 +1,7 @@
 import ./committee { Weight }
 import ./fixtures { committee_of }
 import ./network { Partition }
+import ./view { Poll }
 
 fn calm(weights: [Weight], ticks: Tick, seed: Int = 1) -> Scenario {
   Scenario {
@@ -63,4 +64,85 @@ test "nothing is finalized if every message is lost" {
   var scenario = calm([1, 1, 1, 1], 100)
   scenario.conditions.loss = 100
   expect run(scenario).settled.is_empty()
+}
+
+// The double voter, who is last, can reach both sides.
+fn split_with_a_double_voter(weights: [Weight], seed: Int) -> Scenario {
+  var scenario = Scenario { ..calm(weights, 150, seed), double_voters: [2] }
+  scenario.conditions.partitions = [split(0, 150, [0], [1])]
+  scenario
+}
+
+test "a double voter can only split the history with over a third of the weight" {
+  seed = each(0..5)
+  expect run(split_with_a_double_voter([33, 33, 34], seed)).cluster.conflict() is not none
+
+  below = run(split_with_a_double_voter([34, 33, 33], seed)).cluster
+  expect below.conflict() is none and below.nodes[0].finalized() > genesis
+}
+
+test "the nodes catch a double voter once they're in touch again" {
+  scenario = Scenario { ..split_with_a_double_voter([34, 33, 33], 1), ticks: 250 }
+  node = run(scenario).cluster.nodes[1]
+  expect node.view.ballots(Poll { round: 1, step: :prevote })[2] is :double(_, _)
+}
+
+test "a silent third stops finality" {
+  scenario = Scenario { ..calm([1, 1, 1], 100), double_voters: [2], tactic: :silent }
+  expect run(scenario).settled.is_empty()
+}
+
+type SmallWeight = Int where 1 <= it <= 5
+type Side = left | right | both
+data Member { weight: SmallWeight, would_lie: Bool, sides: [Side; 2] }
+
+// Two partitions, which may overlap, are over by tick 130. The members who would lie do so as long
+// as that leaves them under a third of the weight.
+fn stormy(
+  members: [Member],
+  starts: [u8; 2],
+  tactic: Tactic,
+  loss: Percent,
+  seed: Int,
+) -> Scenario {
+  var scenario = Scenario { ..calm(members.map(member => member.weight), 130, seed), tactic }
+  var lying_weight = 0
+  for voter, member in members {
+    if member.would_lie and 3 * (lying_weight + member.weight) < scenario.committee.total {
+      scenario.double_voters.push(voter)
+      lying_weight += member.weight
+    }
+  }
+
+  voters: List<Voter> = List.filled_by(members.size, voter => voter)
+  for at, start in starts {
+    left = voters.filter(voter => members[voter].sides[at] == :left)
+    right = voters.filter(voter => members[voter].sides[at] == :right)
+    scenario.conditions.partitions.push(split(start % 80, start % 80 + 50, left, right))
+  }
+
+  scenario.conditions.loss = loss
+  scenario
+}
+
+test "after any storm, there's one path, and every node finalizes new blocks" (
+  members: [Member; 6],
+  starts: [u8; 2],
+  tactic: Tactic,
+  is_lossy: Bool,
+  seed: Int,
+) {
+  set_time_limit(120s)
+  scenario = stormy(members, starts, tactic, if is_lossy { 20 } else { 0 }, seed)
+  after = run(Scenario { ..scenario, ticks: 500 })
+  expect after.has_everyone_passed(newest_block_at(scenario, 130))
+
+  // Every block that any node ever finalized is on the path to the newest of them.
+  var path = List<BlockId>(), at = after.settled.keys().max() else genesis
+  while after.cluster.world.tree.parent(at) is some(parent) {
+    path.push(at)
+    at = parent
+  }
+
+  expect path.sorted() == after.settled.keys().sorted()
 }
