@@ -68,3 +68,16 @@ pub proof fn Committee.overlap_weighs_the_excess(
     @weight_of(first) + @weight_of(second) <= @total + @weight_of(common)
   }
 }
+
+pub proof fn Committee.one_voter_differs(
+  self,
+  odd: Voter,
+  first: fn(Int) -> Bool,
+  second: fn(Int) -> Bool,
+) {
+  require odd < @weights.size,
+    every voter in 0..@weights.size { voter == odd or first(voter) == second(voter) }
+  claim @weight_of(first) - @weight_of(second)
+    == (if first(odd) { Int(@weights[odd]) } else { 0 })
+      - (if second(odd) { Int(@weights[odd]) } else { 0 })
+}

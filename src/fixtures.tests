@@ -1,5 +1,6 @@
 // Trees and votes that several modules' tests share.
 import ./committee { Committee, Weight }
+import ./rounds { tallies }
 import ./tree { Block, BlockId, Tree, genesis }
 import ./view { Poll, View, Vote }
 
@@ -39,6 +40,8 @@ pub fn view_of(weights: [Weight], parents: [BlockId]) -> View {
 pub fn count_all(edit view: View, poll: Poll, blocks: [BlockId]) {
   for voter, block in blocks { view.count(Vote { poll, voter, block }) }
 }
+
+pub fn tally(view: View, poll: Poll, block: BlockId) -> Int { tallies(view, poll, [block])[0] }
 
 // Turns any bytes into votes by five voters for known blocks.
 pub fn votes_from(picks: [(u8, u8)], poll: Poll, parents: [BlockId]) -> List<Vote> {

@@ -1,4 +1,4 @@
-import ./fixtures { committee_of, forked }
+import ./fixtures { committee_of, forked, tally }
 import ./view { Step }
 
 // Voter 0 of four equal voters, who expects a message to take at most 10 ticks.
@@ -129,7 +129,7 @@ test "a finalized block is kept, even if everyone else turns to another branch" 
 test "a vote from outside the committee is ignored" {
   var node = node_knowing(forked)
   node.receive(1, :votes([vote_of(4, 1, :prevote, 6)]))
-  expect node.view.tally(Poll { round: 1, step: :prevote }, genesis) == 0
+  expect tally(node.view, Poll { round: 1, step: :prevote }, genesis) == 0
 }
 
 test "votes for an unknown block wait until its whole ancestry has been fetched" {
@@ -142,12 +142,12 @@ test "votes for an unknown block wait until its whole ancestry has been fetched"
   // The block alone isn't enough, and nor is the block with a part of its ancestry.
   expect node.receive(3, :blocks([Block { id: 6, parent: 3 }])) == :fetch([6], genesis)
   node.receive(3, :blocks([Block { id: 3, parent: 2 }, Block { id: 6, parent: 3 }]))
-  expect node.view.tally(precommits, genesis) == 0 and node.actions_at(0) == []
+  expect tally(node.view, precommits, genesis) == 0 and node.actions_at(0) == []
 
   var peer = node_knowing(forked, 3)
   reply = peer.receive(0, request) else panic("the peer has the block")
   expect node.receive(3, reply) is none
-  expect node.waiting.is_empty() and node.view.tally(precommits, 6) == 3
+  expect node.waiting.is_empty() and tally(node.view, precommits, 6) == 3
   expect node.actions_at(0) == [:finalize(Finality { block: 6, round: 1 })]
 }
 
@@ -203,6 +203,6 @@ test "a fetch that went unanswered is tried again" {
   var peer = node_knowing(forked, 3), node = node_knowing([])
   node.hear(1, :prevote, [5])
   node.ask(edit peer)
-  expect node.view.tally(Poll { round: 1, step: :prevote }, 4) == 1
+  expect tally(node.view, Poll { round: 1, step: :prevote }, 4) == 1
   expect node.requests() == [:catch_up(1)]
 }

@@ -52,6 +52,34 @@ pub fn deepest_backed(view: View, poll: Poll) -> BlockId? {
   }
 }
 
+// The support for each of the blocks, which go from oldest to newest.
+pub fn tallies(view: View, poll: Poll, blocks: [BlockId]) -> List<Int> {
+  require blocks.is_sorted()
+  claim result.size == blocks.size
+  claim every at, block in blocks {
+    result[at] == view.support(poll, block) and result[at] <= view.committee.total
+  }
+
+  var weights = List.filled(blocks.size, 0), tips = view.ballots(poll)
+  for at, block in reverse blocks {
+    invariant weights.size == blocks.size
+    invariant are_rewound(
+      view,
+      poll,
+      tips,
+      if at < blocks.size { blocks[at] } else { Int.max_value() },
+    )
+    invariant every done in at..blocks.size {
+      weights[done] == view.support(poll, blocks[done]) and weights[done] <= view.committee.total
+    }
+
+    tips = rewound(view.tree, tips, block)
+    weights[at] = support_at(view, proof_only(poll), tips, block)
+  }
+
+  weights
+}
+
 // What a complete round leaves to the next one.
 pub data Outcome {
   prevoted: BlockId,  // The deepest block that the prevotes back.
@@ -205,7 +233,7 @@ fn newest_tip(tips: [Ballot]) -> BlockId {
 
 fn support_at(view: View, poll: ProofOnly<Poll>, tips: [Ballot], block: BlockId) -> Int {
   proved require are_rewound(view, poll, tips, block)
-  claim result == view.support(poll, block)
+  claim result == view.support(poll, block) and result <= view.committee.total
 
   view.committee.weigh(voter => tips[voter].covers(block))
 }

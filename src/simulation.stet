@@ -64,6 +64,8 @@ fn Simulation.tick(edit self) {
 
 fn Simulation.deliver(edit self, envelope: Envelope) {
   if not @cluster.is_honest(envelope.receiver) { return }
+
+  // allow(slow-guard): checking the message stands in for checking its signatures.
   if @cluster.deliver(envelope.sender, envelope.receiver, envelope.message) is some(reply) {
     @send(envelope.receiver, envelope.sender, reply)
   }
@@ -87,7 +89,7 @@ fn Simulation.write_blocks(edit self) {
   tips = writers.map(writer => @cluster.nodes[writer].best_tip())
   for at, writer in writers {
     news = Message.blocks([@cluster.write_block(tips[at])])
-    @cluster.deliver(writer, writer, news)
+    @cluster.deliver(writer, writer, news)  // allow(slow-guard): it's one block.
     @broadcast(writer, news)
   }
 }
@@ -114,7 +116,7 @@ fn Simulation.mislead(edit self, liar: Voter, heard: Vote) {
   }
 
   lie = Vote { poll: heard.poll, voter: liar, block }
-  @cluster.sign(lie)
+  @cluster.sign(lie)  // allow(slow-guard): it only searches the list of double voters.
   @send(liar, heard.voter, :votes([lie]))
 }
 

@@ -148,30 +148,33 @@ pub fn View.count(edit self, vote: Vote) {
       }
   }
 
+  // However often a voter votes, its weight is added to a block once, when it first supports it.
+  claim every block: BlockId {
+    supported = (old self).ballot(vote.poll, vote.voter).supports(@tree, block)
+    supports = @ballot(vote.poll, vote.voter).supports(@tree, block)
+    gain = @support(vote.poll, block) - old @support(vote.poll, block)
+    (supports or not supported)
+      and gain == if supports and not supported { Int(@committee.weights[vote.voter]) } else { 0 }
+  } by {
+    @committee.one_voter_differs(
+      vote.voter,
+      voter => @ballot(vote.poll, voter).supports(@tree, block),
+      voter => (old self).ballot(vote.poll, voter).supports(@tree, block),
+    )
+  }
+
   voter_count = @committee.voter_count()
   edit ballots = @polls.get_or_insert_by(vote.poll, () => List.filled(voter_count, Ballot.absent))
   ballots[vote.voter] = ballots[vote.voter].with_vote(vote.block)
 }
 
+// The weight that has voted for this block or for any of its descendants.
 pub spec fn View.support(self, poll: Poll, block: BlockId) -> Int {
   @committee.weight_of(voter => @ballot(poll, voter).supports(@tree, block))
 }
 
 pub spec fn View.backs(self, poll: Poll, block: BlockId) -> Bool {
   @committee.is_supermajority(@support(poll, block))
-}
-
-// The weight that has voted for this block or for any of its descendants.
-pub fn View.tally(self, poll: Poll, block: BlockId) -> Int {
-  claim result == @support(poll, block)
-  claim result <= @committee.total
-
-  ballots = @ballots(poll)
-  @committee.weigh(voter => match ballots[voter] {
-    :absent => false
-    :single(tip) => @tree.is_descendant(tip, block)
-    :double(_, _) => true
-  })
 }
 
 // A vote for a block also supports all its ancestors.

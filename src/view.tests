@@ -1,16 +1,17 @@
 import ./committee { Weight }
-import ./fixtures { count_all, forked, parents_from, plain_support, view_of, votes_from }
+import ./fixtures { count_all, forked, parents_from, plain_support, tally, view_of, votes_from }
+import ./rounds
 
 const poll = Poll { round: 1, step: :prevote }
 
-fn tallies(view: View) -> List<Int> { List.filled_by(7, block => view.tally(poll, block)) }
+fn tallies(view: View) -> List<Int> { rounds.tallies(view, poll, [0, 1, 2, 3, 4, 5, 6]) }
 
 test "a vote supports its block and every ancestor" {
   var view = view_of([1, 10, 100], forked)
   count_all(edit view, poll, [6, 2, 5])
   expect tallies(view) == [111, 111, 11, 1, 100, 100, 1]
-  expect view.tally(Poll { round: 1, step: :precommit }, 1) == 0
-  expect view.tally(Poll { round: 2, step: :prevote }, 1) == 0
+  expect tally(view, Poll { round: 1, step: :precommit }, 1) == 0
+  expect tally(view, Poll { round: 2, step: :prevote }, 1) == 0
 }
 
 test "a repeated vote counts once, and isn't a double vote" {
@@ -33,6 +34,6 @@ test "tallies match a plain list of votes" (shape: List<u8>, picks: List<(u8, u8
   var view = view_of(weights, parents)
   for vote in votes { view.count(vote) }
   for block in 0..=parents.size {
-    expect view.tally(poll, block) == plain_support(weights, parents, votes, block)
+    expect tally(view, poll, block) == plain_support(weights, parents, votes, block)
   }
 }
