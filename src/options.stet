@@ -1,0 +1,118 @@
+// The command line, and the scenario that it describes.
+import cli
+import ./committee { Committee, Voter, Weight }
+import ./network { Conditions, Partition, Percent }
+import ./node { Delay }
+import ./simulation { Scenario, Tactic }
+import ./view { Round }
+
+const default_voter_count = 7
+
+type VoterCount = u32 where it >= 1
+
+// Simulates voters who finalize a forked history, and draws the result. Voters are numbered from 0,
+// and a LIST of them is written as in 0,2,4-6.
+pub data Options {
+  voters: VoterCount?,        // seven voters of weight 1 take part, or else this many
+  weights: Text?,             // or give each voter's weight, as in 3,2,2,1
+  ticks: u32 = 100,           // how long to run
+  seed: Int = 1,              // the same seed gives the same run
+  delay: Delay = 5,           // the most ticks that a message takes
+  loss: Percent = 0,          // the share of messages that are lost
+  block_interval: Delay = 4,  // the ticks between blocks
+  forks: Percent = 30,        // how often two blocks are written at once
+  partitions: List<Text>,     // cut groups of voters apart for those ticks, as in 20-80:0-2/3-6
+  double_voters: Text?,       // the dishonest voters
+  tactic: Tactic = :echo,     // what they do
+  round: Round?,              // draw this round's tallies for every block
+}
+
+pub Options is cli.Cli {
+  weights as "--weights W,W,..."
+  loss as "--loss PERCENT"
+  forks as "--forks PERCENT"
+  partitions as "--partition FROM-TO:LIST/LIST"
+  double_voters as "--double-voters LIST"
+  tactic as "--tactic"
+}
+
+pub table Mistake  | message: LogLine {
+  two_committees   | "give either --voters or --weights"
+  bad_weights      | "--weights takes whole numbers from 1 up, as in 3,2,2,1"
+  too_heavy        | "the weights have to add up to less than 2^63"
+  bad_list         | "a list of voters is written as in 0,2,4-6"
+  unknown_voter    | "a list names a voter who doesn't exist (the first voter is 0)"
+  bad_partition    | "--partition takes ticks and two or more groups, as in 20-80:0-2/3-6"
+  backward_ticks   | "a partition has to heal after it begins"
+  in_two_groups    | "a voter can only be in one group of a partition"
+  nobody_is_honest | "at least one voter has to be honest"
+}
+
+pub fn Options.scenario(self) -> Scenario {
+  committee = @committee()
+  count = committee.voter_count()
+  double_voters = if @double_voters is some(list) {
+    parse_voters(list, count)
+  } else {
+    Set<Voter>()
+  }
+
+  if double_voters.size == count { fail Mistake.nobody_is_honest }
+
+  partitions = @partitions.map(text => parse_partition(text, count))
+  Scenario {
+    committee,
+    conditions: Conditions { max_delay: @delay, loss: @loss, partitions },
+    ticks: @ticks,
+    block_interval: @block_interval,
+    forks: @forks,
+    seed: @seed,
+    double_voters: double_voters.keys().sorted(),
+    tactic: @tactic,
+  }
+}
+
+fn Options.committee(self) -> Committee {
+  if @voters is not none and @weights is not none { fail Mistake.two_committees }
+  weights: List<Weight> = if @weights is some(list) {
+    list.split(',').map(word => parse_weight(word) else fail Mistake.bad_weights)
+  } else {
+    List.filled(@voters else default_voter_count, 1)
+  }
+
+  Committee.of(weights) else fail Mistake.too_heavy
+}
+
+fn parse_weight(text: Str) -> Weight? { Weight.of(try text.parse_digits(10)) }
+
+fn parse_voters(list: Str, count: Size) -> Set<Voter> {
+  var voters = Set<Voter>()
+  for item in list.split(',') {
+    (low, high) = item.cut('-')
+    first = low.parse_digits(10) else fail Mistake.bad_list
+    last = (high else low).parse_digits(10) else fail Mistake.bad_list
+    if first > last { fail Mistake.bad_list }
+    if last >= count { fail Mistake.unknown_voter }
+    for voter in first..=last { voters.add(voter) }
+  }
+
+  voters
+}
+
+fn parse_partition(text: Str, count: Size) -> Partition {
+  (ticks, some(lists)) = text.cut(':') else fail Mistake.bad_partition
+  (from, some(to)) = ticks.cut('-') else fail Mistake.bad_partition
+  begins = from.parse_digits(10) else fail Mistake.bad_partition
+  heals = to.parse_digits(10) else fail Mistake.bad_partition
+  if heals <= begins { fail Mistake.backward_ticks }
+
+  var groups = List<Set<Voter>>()
+  for list in lists.split('/') {
+    group = parse_voters(list, count)
+    if groups.any(other => other.has_any(group)) { fail Mistake.in_two_groups }
+    groups.push(group)
+  }
+
+  if groups.size < 2 { fail Mistake.bad_partition }
+  Partition { begins, heals, groups }
+}

@@ -1,0 +1,20 @@
+test "a list of voters has single voters and ranges" {
+  expect parse_voters("0,2,4-6,5", 7) == Set.of([0, 2, 4, 5, 6])
+  expect parse_voters(each("", "1,", "-1", "3-2", "1-2-3", "a"), 7) fails :bad_list
+  expect parse_voters(each("7", "0-9223372036854775807"), 7) fails :unknown_voter
+}
+
+test "a partition has its ticks, and groups that don't overlap" {
+  expect parse_partition("20-80:0-1/2/4", 5)
+    == Partition { begins: 20, heals: 80, groups: [Set.of([0, 1]), Set.of([2]), Set.of([4])] }
+  expect parse_partition(
+    each("20-80", "20:0/1", "a-80:0/1", "20-:0/1", "20-80:0,1"),
+    5,
+  ) fails :bad_partition
+  expect parse_partition("20-20:0/1", 5) fails :backward_ticks
+  expect parse_partition("20-80:0-2/2-4", 5) fails :in_two_groups
+}
+
+test "any text is a partition or a mistake" (text: Text) {
+  _ = parse_partition(text, 5) catch _ {}
+}
