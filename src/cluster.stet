@@ -5,7 +5,7 @@ import ./growth { conclusions_survive }
 import ./node { Action, Delay, Message, Node, Tick, is_final }
 import ./safety { final_blocks_line_up, is_lawful, is_under_a_third }
 import ./tree { Block, BlockId, genesis }
-import ./view { Poll, View, Vote }
+import ./view { Poll, Round, View, Vote }
 
 pub type Cluster {
   pub readonly dishonest: List<Voter>,
@@ -67,6 +67,16 @@ pub fn Cluster.is_honest(self, voter: Voter) -> Bool { @nodes.has(voter) }
 
 pub fn Cluster.dishonest_weight(self) -> Int {
   @world.committee.weigh(voter => @dishonest.has(voter))
+}
+
+// The latest round in which a node has voted, or else round 1.
+pub fn Cluster.latest_round(self) -> Round {
+  var latest: Round = 1
+  for _, node in @nodes {
+    latest = max(latest, if node.stage is :prevoting { node.round - 1 } else { node.round })
+  }
+
+  latest
 }
 
 // No node knows the block until it's delivered.

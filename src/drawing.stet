@@ -49,12 +49,7 @@ fn block_count(simulation: Simulation) -> Size { simulation.cluster.newest_block
 // which a node has voted.
 fn deciding_rounds(simulation: Simulation) -> List<Round> {
   tree = simulation.cluster.world.tree
-  var latest: Round = 1
-  for _, node in simulation.cluster.nodes {
-    latest = max(latest, if node.stage is :prevoting { node.round - 1 } else { node.round })
-  }
-
-  var rounds = List.filled(block_count(simulation), latest)
+  var rounds = List.filled(block_count(simulation), simulation.cluster.latest_round())
   for id in 1..rounds.size {
     parent = tree.parent(id) else panic("the world has every block")
     if simulation.settled.get(id) is some(settlement) {

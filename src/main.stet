@@ -3,8 +3,8 @@
 // Runs one simulation, and draws it. It exits with 1 if finalized blocks conflict.
 import cli
 import io
-import ./drawing
 import ./options { Options }
+import ./report
 import ./simulation
 
 fn main() -> u8 {
@@ -14,7 +14,7 @@ fn main() -> u8 {
   }
 
   finished = simulation.run(scenario)
-  io.with_stdout(print => print(drawing.draw_tree(finished, options.round))) catch e {
+  io.with_stdout(print => print(report.describe(finished, options.round))) catch e {
     return io.report(3, "finality: the output is incomplete: {e}")
   }
 

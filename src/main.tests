@@ -52,3 +52,51 @@ test "extreme numbers overflow nothing" with scenarios {
 
   with_tool(() => { expect run_command(arguments).exit_code == 0 })
 }
+
+test "the whole report of a conflict" with scenarios {
+  with_tool(() => {
+    expect run_command("--voters 4 --double-voters 2,3 --partition 0-100:0/1 --ticks 20").stdout
+      == """
+        With 4 voters, a block needs a weight of 3 out of 4.
+        Partition from tick 0 to 100: 0 / 1
+
+        block   round  prevotes        precommits
+        ● #0
+        ├─○ #2      1  █████····· 2    █████····· 2
+        ├─● #3      1  ███████··· 3 ✓  ███████··· 3 ✓  ← 1 block finalized at tick 17
+        │ ○ #5      1  █████····· 2    █████····· 2
+        │ ○ #7      1  █████····· 2    █████····· 2
+        ● #1        1  ███████··· 3 ✓  ███████··· 3 ✓  ← 1 block finalized at tick 18
+        ○ #4        1  █████····· 2    █████····· 2
+        ○ #6        1  █████····· 2    █████····· 2
+        ├─○ #9      1  █████····· 2    █████····· 2
+        ○ #8        1  █████····· 2    █████····· 2
+
+        ● finalized  ○ not finalized  ✓ enough weight
+        A tally counts every vote that was cast, even one that no node has received.
+        A double vote counts once, for every block.
+
+        voter  weight
+            0       1  finalized #3, and is in round 2
+            1       1  finalized #1, and is in round 2
+            2       1  is dishonest, and cast 2 double votes
+            3       1  is dishonest, and cast 2 double votes
+
+        Blocks: 9 written, 2 finalized.
+        Messages: 29 sent, 16 lost.
+        Dishonest weight: 2 of 4, which is a third or more.
+        CONFLICT: voters 0 and 1 finalized blocks on different branches.
+
+        """
+  })
+}
+
+test "the report says whether the dishonest weight is under a third" with scenarios {
+  with_tool(() => {
+    expect run_command("--weights 33,67 --double-voters 0").stdout.ends_with(
+      "Dishonest weight: 33 of 100, which is under a third.\nAll finalized blocks lie on one path.\n"
+    )
+    expect run_command("--weights 33,66 --double-voters 0").stdout
+      .contains("33 of 99, which is a third or more")
+  })
+}
