@@ -1,0 +1,40 @@
+#!/bin/sh
+# Runs the built program, $PROGRAM, on large and long scenarios.
+set -eu
+
+# Runs a scenario, checks its exit code, and saves what it prints in the file out.
+expect_exit() {
+  expected_code=$1
+  shift
+  code=0
+  "$PROGRAM" "$@" > out 2> err || code=$?
+  if [ "$code" != "$expected_code" ]; then
+    echo "$*: expected exit code $expected_code, but got $code: $(cat err)"
+    exit 1
+  fi
+}
+
+# Checks that there's one path, and that every honest voter has finalized a block past this one.
+expect_agreement_past() {
+  grep -qxF 'All finalized blocks lie on one path.' out
+  lowest=$(sed -n 's/.*finalized #\([0-9]*\), .*/\1/p' out | sort -n | head -n 1)
+  [ "$lowest" -gt "$1" ] || { echo "expected every voter to pass #$1, but one is at #$lowest"; exit 1; }
+}
+
+# With no --forks, block n is written at tick 4n.
+expect_exit 0 --ticks 200000 --forks 0
+expect_agreement_past 49950
+
+expect_exit 0 --voters 200 --ticks 400 --forks 0 --double-voters 0-65 --tactic scatter --loss 10
+expect_agreement_past 50
+
+# An even split stalls for thousands of blocks, and a minority misses a thousand rounds.
+expect_exit 0 --ticks 20300 --forks 0 --partition 0-20000:0-2/3-6
+expect_agreement_past 5000
+expect_exit 0 --ticks 20300 --forks 0 --partition 0-20000:0-4/5-6
+expect_agreement_past 5000
+
+expect_exit 1 --ticks 20000 --double-voters 4-6 --partition 0-20000:0-1/2-3
+grep -q '^CONFLICT' out
+
+expect_exit 2 --double-voters 7
