@@ -67,7 +67,6 @@ proof fn stays_concluded(whole: View, part: View, round: Round, outcome: Outcome
       rules_out(whole, precommits, block)
     }
   } by {
-    whole.tree.agrees_on_ancestry(part.tree, outcome.prevoted, block)
     tallies_only_grow(whole, part, precommits, block)
   }
 }

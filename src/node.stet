@@ -345,7 +345,6 @@ fn Node.due_prevote(self, now: Tick) -> Vote? {
   }
 
   block = @view.tree.best_tip(base)
-  proof @view.tree.descent_is_transitive(block, base, last.estimate)
   Vote { poll: Poll { round: @round, step: :prevote }, voter: @me, block }
 }
 

@@ -62,16 +62,12 @@ pub fn tallies(view: View, poll: Poll, blocks: [BlockId]) -> List<Int> {
 
   var weights = List.filled(blocks.size, 0), tips = view.ballots(poll)
   for at, block in reverse blocks {
-    invariant weights.size == blocks.size
     invariant are_rewound(
       view,
       poll,
       tips,
       if at < blocks.size { blocks[at] } else { Int.max_value() },
     )
-    invariant every done in at..blocks.size {
-      weights[done] == view.support(poll, blocks[done]) and weights[done] <= view.committee.total
-    }
 
     tips = rewound(view.tree, tips, block)
     weights[at] = support_at(view, proof_only(poll), tips, block)
@@ -175,10 +171,6 @@ fn deepest_possible(view: View, poll: Poll, start: BlockId) -> BlockId {
       and are_rewound(view, poll, tips, at)
     invariant every block in 0..=at {
       view.tree.descends(start, block) == view.tree.descends(at, block)
-    }
-
-    invariant every block: BlockId {
-      if block > at and view.tree.descends(start, block) { rules_out(view, poll, block) }
     }
 
     if not is_ruled_out(view, proof_only(poll), tips, at) { break }

@@ -33,13 +33,11 @@ pub proof fn final_blocks_line_up(world: View, dishonest: [Voter], a: Finality, 
   require is_final(world, a), is_final(world, b)
   claim world.tree.on_one_path(a.block, b.block)
 
-  if a.round <= b.round {
-    stays_locked(world, dishonest, a, b.round)
-    precommitted_lines_up(world, dishonest, b.round, a.block, b.block)
-  } else {
-    stays_locked(world, dishonest, b, a.round)
-    precommitted_lines_up(world, dishonest, a.round, b.block, a.block)
-  }
+  // The earlier block is still locked in the later one's round, whose prevotes backed the later
+  // one.
+  (earlier, later) = if a.round <= b.round { (a, b) } else { (b, a) }
+  stays_locked(world, dishonest, earlier, later.round)
+  precommitted_was_prevoted(world, dishonest, later.round, later.block)
 }
 
 // The round can't rule the block out, and its prevotes can't back another branch.
@@ -89,6 +87,7 @@ proof fn lock_carries_over(world: View, dishonest: [Voter], round: Round, block:
     locked_is_built_on(world, round - 1, block, tip)
   }
 
+  // To rule the block out, an honest precommit would have to oppose it.
   if rules_out(world, precommits, block) {
     share_an_honest_voter(
       world.committee,
@@ -101,6 +100,7 @@ proof fn lock_carries_over(world: View, dishonest: [Voter], round: Round, block:
   prove every other: BlockId {
     if world.backs(prevotes, other) { world.tree.on_one_path(block, other) }
   } by {
+    // An honest prevote supports the other block, and it descends from the locked one too.
     has_an_honest_vote(world, dishonest, prevotes, other, other)
     prove every tip: BlockId {
       if world.tree.descends(tip, block) and world.tree.descends(tip, other) {
@@ -122,7 +122,6 @@ proof fn locked_is_built_on(world: View, round: Round, block: BlockId, tip: Bloc
     }
   } by {
     estimate_includes_locked(world, round, block, outcome)
-    world.tree.descent_is_transitive(tip, outcome.estimate, block)
   }
 }
 
@@ -131,7 +130,6 @@ proof fn estimate_includes_locked(world: View, round: Round, block: BlockId, out
   claim world.tree.descends(outcome.estimate, block)
 
   precommits = Poll { round, step: :precommit }
-  prove world.tree.on_one_path(block, outcome.prevoted)
   if world.tree.descends(outcome.prevoted, block) {
     world.tree.ancestors_line_up(outcome.prevoted, outcome.estimate, block)
   } else {
@@ -147,20 +145,6 @@ proof fn estimate_includes_locked(world: View, round: Round, block: BlockId, out
       voter => opposes(world.ballot(precommits, voter), world.tree, block),
     )
   }
-}
-
-proof fn precommitted_lines_up(
-  world: View,
-  dishonest: [Voter],
-  round: Round,
-  locked: BlockId,
-  block: BlockId,
-) {
-  require is_safe_world(world, dishonest), is_locked(world, round, locked)
-  require world.backs(Poll { round, step: :precommit }, block)
-  claim world.tree.on_one_path(locked, block)
-
-  precommitted_was_prevoted(world, dishonest, round, block)
 }
 
 proof fn precommitted_was_prevoted(world: View, dishonest: [Voter], round: Round, block: BlockId) {

@@ -78,9 +78,6 @@ pub fn Tree.rewind(self, id: BlockId, limit: BlockId) -> BlockId {
 
   var at = id
   while at > limit and @parent(at) is some(parent) {
-    invariant @descends(id, at) and (@has(at) or not @has(id))
-    invariant every ancestor in 0..=limit { @descends(at, ancestor) == @descends(id, ancestor) }
-
     proof @descent_is_transitive(id, at, parent)
     at = parent
   }

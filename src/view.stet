@@ -187,9 +187,4 @@ pub proof fn View.ancestors_have_the_support(self, poll: Poll, block: BlockId, a
   } by {
     @tree.descent_is_transitive(tip, block, ancestor)
   }
-
-  @committee.more_voters_weigh_more(
-    voter => @ballot(poll, voter).supports(@tree, block),
-    voter => @ballot(poll, voter).supports(@tree, ancestor),
-  )
 }
