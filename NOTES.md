@@ -12,3 +12,16 @@
 5. A node only finalizes a block with enough precommits, and never takes one back.
 6. An honest node never votes twice in one step of a round.
 7. Once over two thirds of the weight is honest and in touch, new blocks are finalized again.
+
+## Other rules
+- The committee is fixed for a run. A node keeps every round's votes in memory, and never restarts.
+- A node prevotes two `--delay`s after its round begins. It precommits after four, or as soon as the prevotes can't go deeper, but never for a branch that leaves out the last estimate. It doesn't wait in a round that's already complete.
+- A round is complete when over two thirds of the weight has precommitted without going past the deepest prevoted block. GRANDPA's paper rules out each child of that block separately, which can be a little sooner.
+- Of equally long branches, the one whose tip was written first wins.
+- The voters take turns as primary, starting with voter 0. A primary that hasn't finalized its estimate proposes it, and a node prevotes on that branch if the proposal lies between its own estimate and the last prevoted block.
+- Once every `--delay`, each node asks one random voter for the votes and blocks that it's missing. A node that's behind goes through every round that it missed.
+- Blocks are written at random honest nodes, on the longest branch through that node's finalized block.
+- A partition drops a message between two of its groups if it leaves or arrives from tick FROM up to, but not including, TO. A voter in no group can reach everyone, which is how a double voter works both sides. Partitions may overlap.
+- Double voters see each honest vote as it's cast, and answer just that voter: with the same block (`echo`), with a random one that's no older than that voter's finalized block (`scatter`), or not at all (`silent`). They write no blocks, propose nothing and answer no requests.
+- A run may have a third or more of the weight dishonest, to show what goes wrong, but one voter has to be honest.
+- Counts of voters and ticks have to fit in 32 bits, and the total weight in 63.

@@ -1,3 +1,62 @@
 # Finalizing a forked history
 
-A finality protocol in the style of GRANDPA, with a simulated network to run it on. SPEC.md has the brief, and NOTES.md the rules.
+A finality protocol in the style of GRANDPA, with a simulated network to run it on. Writers produce competing branches, and weighted voters name their tips. A vote also supports all of its block's ancestors, so one round can settle many blocks.
+
+In each round, a node:
+1. **prevotes** for the longest branch that has everything the last round could have finalized,
+2. **precommits** the deepest block that over two thirds of the prevotes support,
+3. **finalizes** the deepest block that over two thirds of the precommits support, and
+4. moves on once it knows what the round could still finalize, which is its **estimate**.
+
+## Running it
+Build it with `stet release -o out/finality`. Here voter 2 is cut off for a while, and voter 3 tells each side what it wants to hear:
+
+    out/finality --voters 4 --double-voters 3 --partition 15-40:0,1/2 --ticks 55 --block-interval 6 --seed 3
+
+    block   round  prevotes        precommits
+    ● #0
+    ● #1        1  ███████··· 3 ✓  ███████··· 3 ✓  ← 1 block finalized at tick 19
+    ├─○ #2      2  █████····· 2    ·········· 0
+    │ ○ #4      2  █████····· 2    ·········· 0
+    │ ○ #6      2  █████····· 2    ·········· 0
+    │ ○ #8      2  █████····· 2    ·········· 0
+    ● #3        2  ███████··· 3 ✓  ██████████ 4 ✓
+    ● #5        2  ███████··· 3 ✓  ██████████ 4 ✓  ← 2 blocks finalized at tick 35
+    ○ #7        3  ███████··· 3 ✓  █████····· 2
+    ○ #9        3  ███████··· 3 ✓  █████····· 2
+    ○ #10       3  █████····· 2    ·········· 0
+    ○ #11       3  ██········ 1    ·········· 0
+
+● is the finalized path, and ✓ marks enough weight. Each block shows the tallies of the round that decided it, or of the latest round if it's still open. `--round N` shows one round's for all of them. Below the tree are each voter's progress and a verdict.
+
+    out/finality --partition 20-200:0-2/3-6 --ticks 260           # stalls, then settles a long branch at once
+    out/finality --weights 5,3,3,2,1 --double-voters 1,4 --tactic scatter --loss 20 --ticks 300
+    out/finality --double-voters 4-6 --partition 0-100:0-1/2-3    # over a third lie, and the history splits
+    out/finality --help
+
+It exits with 0 if all finalized blocks lie on one path, 1 if they don't, 2 for a wrong option, and 3 if output was lost. A run of 200,000 ticks takes about a second. Time grows with the square of the number of voters, and of the length of a stall: 50,000 ticks with nothing finalized take about six seconds.
+
+## What's proved
+- **With under a third of the weight dishonest, all finalized blocks lie on one path.** This is proved of the nodes' own code, for any committee and any number of rounds, however messages are lost, repeated or reordered, and whatever the dishonest voters sign (`finalized_blocks_lie_on_one_path` in src/cluster.stet).
+- An honest node never votes twice in one step. It only finalizes a block with enough precommits, and never takes one back.
+- A vote supports its block's ancestors, and a voter's weight counts at most once for any block.
+- No vote is counted until its block's whole ancestry is known. Until then it waits, and it's counted when the block arrives. Fetching the block is only tested.
+- The search for the deepest supported block finds one whenever there is one, and no descendant of it has enough support, unless the double voters alone are enough.
+- With under a third dishonest, an estimate includes everything that its round could still finalize. It is never a block that the round has ruled out, apart from genesis.
+
+## What's checked at run time
+There's no cryptography. In place of hashes and signatures, each delivery is checked against a record of what was really written and signed. So the proof takes it that nobody can forge an honest vote, give a block another parent, or vote for a block that was never written.
+
+## What's only tested
+Progress is only tested: generated runs with partitions, loss and double voters all finalize new blocks once the network heals. So are the timing of votes, the choice of the longest branch, catching up, the network, the options and the drawing.
+
+## Where things are
+All of these are in src/. NOTES.md has the rules that SPEC.md leaves open.
+
+| Files | What they have |
+|-|-|
+| tree, committee, view | Blocks, weights, and the votes that someone has seen |
+| rounds, node | What a round's votes say, and the rules that a node follows |
+| cluster, safety, growth | All the nodes together, and the proof that they agree |
+| network, simulation | Delays, partitions, writers and double voters |
+| options, drawing, report, main | The command |
