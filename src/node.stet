@@ -2,7 +2,7 @@
 // time and the messages, and it returns what it wants to send.
 import ./committee { Committee, Voter }
 import ./rounds { Outcome, concludes, deepest_backed, is_stopped_at, outcome_of }
-import ./tree { Block, BlockId, genesis }
+import ./tree { Block, BlockId, Tree, genesis }
 import ./view { Poll, Round, View, Vote }
 
 pub type Tick = Int where it >= 0
@@ -36,7 +36,17 @@ pub type Node {
   pub readonly waiting: Set<Vote> = Set(),  // Votes for blocks that aren't known yet.
 }
   claim @me < @view.committee.weights.size
-  claim every vote in @waiting { vote.voter < @view.committee.weights.size }
+  claim every vote in @waiting {
+    vote.voter < @view.committee.weights.size and not @view.tree.has(vote.block)
+  }
+
+  // Whatever a node does, it forgets no block and loses no vote. So a waiting vote is counted as
+  // soon as its block is known.
+  claim every method {
+    @view.includes(old @view) and every vote: Vote {
+      if old @holds(vote) { @holds(vote) }
+    }
+  }
 
 pub fn Node.new(take committee: Committee, me: Voter, max_delay: Delay) -> Node {
   require me < committee.voter_count()
@@ -71,6 +81,16 @@ pub spec fn Node.holds(self, vote: Vote) -> Bool {
   if @view.tree.has(vote.block) { @view.covers(vote) } else { @waiting.has(vote) }
 }
 
+// The tree has each block whose parent was known before, or came earlier in the list and was added.
+pub spec fn has_taken_in(tree: Tree, before: Tree, blocks: [Block]) -> Bool {
+  every at, block in blocks {
+    if before.has(block.parent)
+        or (tree.has(block.parent) and every later in blocks[at..] { later.id != block.parent }) {
+      tree.has(block.id)
+    }
+  }
+}
+
 pub spec fn Node.is_as_far_as(self, other: Node) -> Bool {
   @me == other.me
     and @round == other.round
@@ -87,16 +107,14 @@ pub fn Node.receive(edit self, sender: Voter, message: Message) -> ignorable Mes
     if old @is_within(world) and message.is_within(world) { @is_within(world) }
   }
 
-  // It loses no vote, and counts a waiting one as soon as its block arrives.
-  claim every vote: Vote {
-    if old @holds(vote) { @holds(vote) }
-  }
-
+  // It takes in every member's vote, and every block whose parent it has.
   claim if message is :votes(votes) {
     every vote in votes {
       if vote.voter < @view.committee.weights.size { @holds(vote) }
     }
   }
+
+  claim if message is :blocks(blocks) { has_taken_in(@view.tree, old @view.tree, blocks) }
 
   match message {
     :blocks(blocks) => {
@@ -140,11 +158,13 @@ fn Node.accept_blocks(edit self, blocks: [Block]) {
     }
   }
 
+  claim @view.includes(old @view) and has_taken_in(@view.tree, old @view.tree, blocks)
   claim every vote: Vote {
     if old @holds(vote) { @holds(vote) }
   }
 
-  for block in blocks {
+  for at, block in blocks {
+    invariant has_taken_in(@view.tree, old @view.tree, blocks[..at])
     invariant @view.committee == old @view.committee
     invariant every poll: Poll, voter: Voter {
       @view.ballot(poll, voter) == old @view.ballot(poll, voter)
@@ -171,6 +191,7 @@ fn Node.accept_votes(edit self, votes: [Vote]) {
   claim @is_as_far_as(old self)
     and @view.committee == old @view.committee
     and identical(@view.tree, old @view.tree)
+    and @view.includes(old @view)
   claim every world: View {
     if old @is_within(world) and every vote in votes { world.covers(vote) } { @is_within(world) }
   }
@@ -183,7 +204,11 @@ fn Node.accept_votes(edit self, votes: [Vote]) {
 
   for at, vote in votes {
     invariant @view.committee == old @view.committee and identical(@view.tree, old @view.tree)
-    invariant every each in @waiting { each.voter < @view.committee.weights.size }
+    invariant @view.includes(old @view)
+    invariant every each in @waiting {
+      each.voter < @view.committee.weights.size and not @view.tree.has(each.block)
+    }
+
     invariant every world: View {
       if old @is_within(world) and every each in votes { world.covers(each) } { @is_within(world) }
     }
@@ -252,8 +277,9 @@ pub fn Node.act(edit self, now: Tick) -> Action? {
     @finality == old @finality
   }
 
-  // Its own vote is all that it adds to its view.
+  // It counts its own vote, and that's all that it adds to its view.
   claim @me == old @me
+  claim if result is some(:vote(vote)) { @view.covers(vote) }
   claim every world: View {
     if old @is_within(world)
         and (result is not some(:vote(_)) or (result is some(:vote(vote)) and world.covers(vote))) {

@@ -151,6 +151,22 @@ test "votes for an unknown block wait until its whole ancestry has been fetched"
   expect node.actions_at(0) == [:finalize(Finality { block: 6, round: 1 })]
 }
 
+test "a vote goes on waiting while rounds pass, and is counted in its own round" {
+  early = vote_of(3, each(1, 2, 9), each(Step.all), 7)
+  var node = node_knowing(forked)
+  node.receive(3, :votes([early]))
+  for round in 1..=3 {
+    node.hear(round, :prevote, [6, 6])
+    node.hear(round, :precommit, [6, 6])
+    _ = node.actions_at(20 * round)
+    expect node.round == round + 1 and node.waiting == Set.of([early])
+  }
+
+  expect node.requests() == [:catch_up(4), :fetch([7], 6)]
+  node.receive(3, :blocks([Block { id: 7, parent: 6 }]))
+  expect node.waiting.is_empty() and node.view.ballots(early.poll)[3] == :single(7)
+}
+
 test "a waiting vote doesn't make its voter a double voter until its block arrives" {
   prevotes = Poll { round: 1, step: :prevote }
   var node = node_knowing([0])

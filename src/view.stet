@@ -148,6 +148,13 @@ pub fn View.count(edit self, vote: Vote) {
       }
   }
 
+  // The vote supports its block and every ancestor.
+  claim every ancestor: BlockId {
+    if @tree.descends(vote.block, ancestor) {
+      @ballot(vote.poll, vote.voter).supports(@tree, ancestor)
+    }
+  }
+
   // However often a voter votes, its weight is added to a block once, when it first supports it.
   claim every block: BlockId {
     supported = (old self).ballot(vote.poll, vote.voter).supports(@tree, block)
