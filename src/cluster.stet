@@ -2,8 +2,11 @@
 // cluster plays the network, the clock, the writers and the dishonest voters.
 import ./committee { Committee, Voter }
 import ./growth { conclusions_survive }
-import ./node { Action, Delay, Message, Node, Tick, is_final }
-import ./safety { final_blocks_line_up, is_lawful, is_under_a_third }
+import ./node { Action, Delay, Finality, Message, Node, Tick, is_final }
+import ./rounds { deepest_backed }
+import ./safety {
+  deepest_has_every_backed_block, final_blocks_line_up, is_lawful, is_under_a_third,
+}
 import ./tree { Block, BlockId, genesis }
 import ./view { Poll, Round, View, Vote }
 
@@ -46,6 +49,37 @@ pub proof fn finalized_blocks_lie_on_one_path(cluster: Cluster, a: Voter, b: Vot
   cluster.world.tree.is_rooted(cluster.nodes[b].finalized())
   if cluster.nodes[a].finality is some(first) and cluster.nodes[b].finality is some(second) {
     final_blocks_line_up(cluster.world, cluster.dishonest, first, second)
+  }
+}
+
+// Once a node has nothing left to finalize, its path has every block that it has seen enough
+// precommits for, in this round or the one before.
+pub proof fn no_backed_block_is_left_out(cluster: Cluster, voter: Voter, backed: Finality) {
+  require is_under_a_third(cluster.world.committee, cluster.dishonest), cluster.nodes.has(voter)
+
+  spec node = cluster.nodes[voter]
+  spec precommits = Poll { round: backed.round, step: :precommit }
+  claim if not node.can_finalize()
+      and node.round - 1 <= backed.round <= node.round
+      and is_final(node.view, backed)
+      and deepest_backed(node.view, precommits) returns _ {
+    cluster.world.tree.descends(node.finalized(), backed.block)
+  }
+
+  if is_final(node.view, backed) and deepest_backed(node.view, precommits) is some(block) {
+    deepest = Finality { block, round: backed.round }
+    conclusions_survive(cluster.world, node.view)
+    deepest_has_every_backed_block(
+      cluster.world, cluster.dishonest, node.view, precommits, backed.block,
+    )
+    cluster.world.tree.is_rooted(block)
+    if node.finality is some(finality) {
+      final_blocks_line_up(cluster.world, cluster.dishonest, finality, deepest)
+    }
+
+    cluster.world.tree.agrees_on_ancestry(node.view.tree, block, node.finalized())
+    cluster.world.tree.agrees_on_ancestry(node.view.tree, block, backed.block)
+    cluster.world.tree.descent_is_transitive(node.finalized(), block, backed.block)
   }
 }
 

@@ -72,7 +72,7 @@ proof fn stays_concluded(whole: View, part: View, round: Round, outcome: Outcome
 }
 
 // This is why a double voter counts both for and against every block.
-proof fn tallies_only_grow(whole: View, part: View, poll: Poll, block: BlockId) {
+pub proof fn tallies_only_grow(whole: View, part: View, poll: Poll, block: BlockId) {
   require whole.includes(part)
   claim if part.backs(poll, block) { whole.backs(poll, block) }
   claim if rules_out(part, poll, block) { rules_out(whole, poll, block) }

@@ -254,6 +254,18 @@ pub spec fn is_final(view: View, finality: Finality) -> Bool {
     and view.backs(Poll { round: finality.round, step: :precommit }, finality.block)
 }
 
+// The deepest block that the round's precommits back goes past the node's finalized block.
+pub spec fn Node.can_finalize_in(self, round: Round) -> Bool {
+  deepest_backed(@view, Poll { round, step: :precommit }) is some(block)
+    and block != @finalized()
+    and @view.tree.descends(block, @finalized())
+}
+
+// Precommits for the round before still count, since a node can move on before it has them all.
+pub spec fn Node.can_finalize(self) -> Bool {
+  @can_finalize_in(@round) or (@round > 1 and @can_finalize_in(@round - 1))
+}
+
 // Takes the next action that's due. Call it until it returns none.
 pub fn Node.act(edit self, now: Tick) -> Action? {
   // It never votes twice in one poll, or without the votes that justify it.
@@ -275,6 +287,16 @@ pub fn Node.act(edit self, now: Tick) -> Action? {
       and @view.tree.descends(finality.block, old @finalized())
   } else {
     @finality == old @finality
+  }
+
+  // It finalizes as soon as it can, and in each step it picks the deepest block that's backed.
+  claim (result is some(:finalize(_))) == old @can_finalize()
+  claim if result is some(:finalize(finality)) {
+    deepest_backed(old @view, Poll { round: finality.round, step: :precommit }) == finality.block
+  }
+
+  claim if result is some(:vote(vote)) and vote.poll.step is :precommit {
+    deepest_backed(old @view, Poll { round: vote.poll.round, step: :prevote }) == vote.block
   }
 
   // It counts its own vote, and that's all that it adds to its view.
@@ -320,11 +342,16 @@ pub fn Node.act(edit self, now: Tick) -> Action? {
 // Late precommits for older rounds are left alone, since whatever a later round finalizes includes
 // their block.
 fn Node.new_finality(self) -> Finality? {
+  claim (result is not none) == @can_finalize()
   claim if result is some(finality) {
-    is_final(@view, finality) and @view.tree.descends(finality.block, @finalized())
+    deepest_backed(@view, Poll { round: finality.round, step: :precommit }) == finality.block
+      and is_final(@view, finality)
+      and @view.tree.descends(finality.block, @finalized())
   }
 
   for round in max(@round - 1, 1)..=@round {
+    invariant if round == @round and round > 1 { not @can_finalize_in(round - 1) }
+
     block = deepest_backed(@view, Poll { round, step: :precommit }) else continue
     if block != @finalized() and @view.tree.is_descendant(block, @finalized()) {
       return Finality { block, round }
@@ -379,6 +406,7 @@ fn Node.due_precommit(self, now: Tick) -> Vote? {
     vote.voter == @me
       and vote.poll == Poll { round: @round, step: :precommit }
       and is_justified(@view, vote)
+      and deepest_backed(@view, Poll { round: @round, step: :prevote }) == vote.block
   }
 
   prevotes = Poll { round: @round, step: :prevote }

@@ -90,6 +90,17 @@ test "a late precommit that rules a branch out frees the next prevote" {
   expect node.actions_at(50) == [:vote(vote_of(0, 2, :prevote, 6))]
 }
 
+test "late precommits for the round before still finalize its block" {
+  var node = node_knowing(forked)
+  node.hear(1, :prevote, [5, 5, 5])
+  _ = node.actions_at(20)
+  node.hear(1, :precommit, [5, 1])
+  expect node.actions_at(30) == [:finalize(Finality { block: 1, round: 1 }), :begin_round(2, none)]
+
+  node.hear(1, :precommit, [5, 1, 5])
+  expect node.actions_at(31) == [:finalize(Finality { block: 5, round: 1 })]
+}
+
 test "a precommit waits for prevotes that include the estimate" {
   var node = node_in_round_two()
   _ = node.actions_at(50)

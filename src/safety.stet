@@ -4,8 +4,9 @@
 // voter. So once a round's precommits back a block, no view can rule that block out, every estimate
 // includes it, and every honest vote in a later round descends from it.
 import ./committee { Committee, Voter }
+import ./growth { tallies_only_grow }
 import ./node { Finality, builds_on_round, is_final, is_justified }
-import ./rounds { Outcome, concludes, goes_no_further, opposes, rules_out }
+import ./rounds { Outcome, concludes, deepest_backed, goes_no_further, opposes, rules_out }
 import ./tree { BlockId }
 import ./view { Poll, Round, View, Vote }
 
@@ -38,6 +39,33 @@ pub proof fn final_blocks_line_up(world: View, dishonest: [Voter], a: Finality, 
   (earlier, later) = if a.round <= b.round { (a, b) } else { (b, a) }
   stays_locked(world, dishonest, earlier, later.round)
   precommitted_was_prevoted(world, dishonest, later.round, later.block)
+}
+
+// In any part of the world, the search for the deepest block ends on one that descends from all the
+// blocks that are backed there.
+pub proof fn deepest_has_every_backed_block(
+  world: View,
+  dishonest: [Voter],
+  view: View,
+  poll: Poll,
+  block: BlockId,
+) {
+  require is_under_a_third(world.committee, dishonest), is_lawful(world, dishonest)
+  require world.includes(view), view.backs(poll, block)
+  claim if deepest_backed(view, poll) is some(deepest) { view.tree.descends(deepest, block) }
+
+  // Only dishonest voters vote twice, so the double votes alone back nothing.
+  world.committee.more_voters_weigh_more(
+    voter => view.ballot(poll, voter) is :double(_, _),
+    voter => dishonest.has(voter),
+  )
+
+  if deepest_backed(view, poll) is some(deepest) {
+    tallies_only_grow(world, view, poll, block)
+    tallies_only_grow(world, view, poll, deepest)
+    backed_blocks_line_up(world, dishonest, poll, deepest, block)
+    world.tree.agrees_on_ancestry(view.tree, deepest, block)
+  }
 }
 
 // The round can't rule the block out, and its prevotes can't back another branch.
