@@ -266,6 +266,22 @@ pub spec fn Node.can_finalize(self) -> Bool {
   @can_finalize_in(@round) or (@round > 1 and @can_finalize_in(@round - 1))
 }
 
+// What a node may be waiting for: its timer, or votes that it hasn't seen yet.
+pub spec fn Node.has_reason_to_wait(self, now: Tick) -> Bool {
+  elapsed = now - @round_began
+  match @stage {
+    :prevoting => elapsed < 2 * @max_delay or @last_outcome() is none
+    :precommitting => elapsed < 4 * @max_delay or not @has_block_to_precommit()
+    :finishing => outcome_of(@view, @round) is none
+  }
+}
+
+spec fn Node.has_block_to_precommit(self) -> Bool {
+  deepest_backed(@view, Poll { round: @round, step: :prevote }) is some(block)
+    and @last_outcome() is some(last)
+    and @view.tree.descends(block, last.estimate)
+}
+
 // Takes the next action that's due. Call it until it returns none.
 pub fn Node.act(edit self, now: Tick) -> Action? {
   // It never votes twice in one poll, or without the votes that justify it.
@@ -297,6 +313,19 @@ pub fn Node.act(edit self, now: Tick) -> Action? {
 
   claim if result is some(:vote(vote)) and vote.poll.step is :precommit {
     deepest_backed(old @view, Poll { round: vote.poll.round, step: :prevote }) == vote.block
+  }
+
+  // It doesn't stall.
+  claim if result is none { old @has_reason_to_wait(now) }
+
+  // It only leaves a complete round. The next primary proposes the estimate unless it has finalized
+  // that block, and keeps the proposal to follow it like everyone else.
+  claim if result is some(:begin_round(round, proposal)) {
+    round == @round
+      and round == old @round + 1
+      and outcome_of(old @view, old @round) is some(outcome)
+      and (proposal is not none) == (@primary_of(round) == @me and outcome.estimate > @finalized())
+      and (proposal is none or (proposal == outcome.estimate and @proposals.get(round) == proposal))
   }
 
   // It counts its own vote, and that's all that it adds to its view.
@@ -363,6 +392,7 @@ fn Node.new_finality(self) -> Finality? {
 
 // This is worked out afresh each time, since late votes can lower the estimate.
 fn Node.last_outcome(self) -> Outcome? {
+  claim (result is none) == (@round > 1 and outcome_of(@view, @round - 1) is none)
   claim if result is some(outcome) {
     @view.tree.has(outcome.estimate) and (@round == 1 or concludes(@view, @round - 1, outcome))
   }
@@ -384,6 +414,8 @@ fn Node.due_prevote(self, now: Tick) -> Vote? {
     vote.voter == @me
       and vote.poll == Poll { round: @round, step: :prevote }
       and is_justified(@view, vote)
+  } else {
+    now - @round_began < 2 * @max_delay or @last_outcome() is none
   }
 
   if not @has_waited(now, 2) { return none }
@@ -407,6 +439,8 @@ fn Node.due_precommit(self, now: Tick) -> Vote? {
       and vote.poll == Poll { round: @round, step: :precommit }
       and is_justified(@view, vote)
       and deepest_backed(@view, Poll { round: @round, step: :prevote }) == vote.block
+  } else {
+    now - @round_began < 4 * @max_delay or not @has_block_to_precommit()
   }
 
   prevotes = Poll { round: @round, step: :prevote }

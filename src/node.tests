@@ -90,6 +90,27 @@ test "a late precommit that rules a branch out frees the next prevote" {
   expect node.actions_at(50) == [:vote(vote_of(0, 2, :prevote, 6))]
 }
 
+test "a primary follows its own proposal, even after a late precommit rules the branch out" {
+  var primary = node_in_round_two(1)
+  primary.hear(1, :precommit, [1, 1, 1])
+  expect primary.actions_at(50) == [:vote(vote_of(1, 2, :prevote, 5))]
+}
+
+test "the voters take turns to propose an estimate that they haven't finalized" {
+  is_finalized = each(false, true)
+  var node = node_knowing(forked, each(0..4)), proposed_in = List<Round>()
+  for round in 1..=8 {
+    node.hear(round, :prevote, [5, 5, 5])
+    node.hear(round, :precommit, if is_finalized { [5, 5] } else { [1, 1] })
+    for action in node.actions_at(100 * round) {
+      if action is :begin_round(next, some(5)) { proposed_in.push(next) }
+    }
+  }
+
+  turns: List<List<Round>> = [[5, 9], [2, 6], [3, 7], [4, 8]]
+  expect node.round == 9 and proposed_in == if is_finalized { [] } else { turns[node.me] }
+}
+
 test "late precommits for the round before still finalize its block" {
   var node = node_knowing(forked)
   node.hear(1, :prevote, [5, 5, 5])
@@ -124,6 +145,12 @@ test "only the primary's proposal is followed, and only up to the last prevoted 
   expect prevote_after_proposal(1, 4) == 5
   expect prevote_after_proposal(2, 4) == 6
   expect prevote_after_proposal(1, each(0, 5, 7, 99)) == 6
+}
+
+test "a proposal can't lead a node away from its estimate" {
+  var node = node_in_round_two()
+  node.receive(1, :proposal(2, each(0..=7)))
+  expect node.actions_at(50) == [:vote(vote_of(0, 2, :prevote, 5))]
 }
 
 test "a finalized block is kept, even if everyone else turns to another branch" {
