@@ -2,7 +2,7 @@
 // cluster plays the network, the clock, the writers and the dishonest voters.
 import ./committee { Committee, Voter }
 import ./growth { conclusions_survive }
-import ./node { Action, Delay, Finality, Message, Node, Tick, is_final }
+import ./node { Action, Delay, Finality, Message, Node, Tick, accounts_for, is_final }
 import ./rounds { deepest_backed }
 import ./safety {
   deepest_has_every_backed_block, final_blocks_line_up, is_lawful, is_under_a_third,
@@ -15,8 +15,12 @@ pub type Cluster {
   pub readonly nodes: Map<Voter, Node>,  // One for each of the other voters.
   pub readonly world: View,              // No node can see this.
   pub readonly newest_block: BlockId = genesis,
+  premature: Set<Vote> = Set(),  // Signed for blocks that haven't been written, and may never be.
 }
-  claim every voter, node in @nodes { node.me == voter and is_in_step(node, @world) }
+  claim every voter, node in @nodes { node.me == voter and is_in_step(node, @world, @premature) }
+  claim every vote in @premature {
+    is_by_a_liar(vote, @world, @dishonest) and not @world.tree.has(vote.block)
+  }
   claim every voter in @dishonest { not @nodes.has(voter) }
   claim is_lawful(@world, @dishonest)
 
@@ -30,9 +34,14 @@ pub type Cluster {
       }
   }
 
-// The world has all that the node has, and no vote of the node's that it has yet to cast.
-spec fn is_in_step(node: Node, world: View) -> Bool {
-  node.is_within(world)
+spec fn is_by_a_liar(vote: Vote, world: View, dishonest: [Voter]) -> Bool {
+  vote.voter < world.committee.weights.size and dishonest.has(vote.voter)
+}
+
+// The record has all that the node has, and no vote of the node's that it has yet to cast.
+spec fn is_in_step(node: Node, world: View, premature: Set<Vote>) -> Bool {
+  world.includes(node.view)
+    and every vote in node.waiting { world.covers(vote) or premature.has(vote) }
     and (node.finality is none or (node.finality is some(finality) and is_final(world, finality)))
     and every poll: Poll {
       node.has_voted(poll) or world.ballot(poll, node.me) is :absent
@@ -121,23 +130,63 @@ pub fn Cluster.write_block(edit self, parent: BlockId) -> Block {
   block = Block { id: @newest_block, parent }
   spec before = @world
   @world.add_block(block)
+  count_known(edit @world, @premature.keys())
+  @premature.retain(vote => vote.block != block.id)
   proof conclusions_survive(@world, before)
+  prove @world.tree.has(block.id)
+  prove every vote in old @premature { accounts_for(@world, vote) }
+  prove every vote in old @premature { @world.covers(vote) or @premature.has(vote) }
   block
 }
 
-// A dishonest voter can sign a vote for any block, as often as it likes.
+// Counts those of the votes whose blocks have been written.
+fn count_known(edit world: View, votes: [Vote]) {
+  proved require every vote in votes { vote.voter < world.committee.weights.size }
+  claim world.includes(old world) and identical(world.tree, old world.tree)
+  claim every vote in votes { accounts_for(world, vote) }
+  claim every poll: Poll, voter: Voter {
+    world.ballot(poll, voter) == (old world).ballot(poll, voter)
+      or any vote in votes { vote.voter == voter }
+  }
+
+  for at, vote in votes {
+    invariant world.includes(old world) and identical(world.tree, old world.tree)
+    invariant every each in votes[..at] { accounts_for(world, each) }
+    invariant every poll: Poll, voter: Voter {
+      world.ballot(poll, voter) == (old world).ballot(poll, voter)
+        or any each in votes { each.voter == voter }
+    }
+
+    if world.tree.has(vote.block) { world.count(vote) }
+  }
+}
+
+// A dishonest voter can sign any vote, as often as it likes, and the block needn't exist.
 pub fn Cluster.sign(edit self, vote: Vote) {
   require vote.voter < @world.committee.voter_count() and @dishonest.has(vote.voter)
-  require @world.tree.has(vote.block)
+  claim @is_signed(vote)
 
   spec before = @world
-  @world.count(vote)
+  if @world.tree.has(vote.block) { @world.count(vote) } else { @premature.add(vote) }
   proof conclusions_survive(@world, before)
 }
 
+fn Cluster.is_signed(self, vote: Vote) -> Bool { @world.covers(vote) or @premature.has(vote) }
+
 // This stands in for hashes and signatures: nobody can give a block another parent, or vote in an
 // honest voter's name.
-pub fn Cluster.is_genuine(self, message: Message) -> Bool { message.is_within(@world) }
+pub fn Cluster.is_genuine(self, message: Message) -> Bool {
+  // It lets through whatever was signed, so the proof leaves no dishonest vote out.
+  claim if message is :votes(votes) {
+    result == every vote in votes { @is_signed(vote) }
+  }
+
+  match message {
+    :blocks(blocks) => blocks.all(block => @world.tree.parent(block.id) == block.parent)
+    :votes(votes) => votes.all(vote => @is_signed(vote))
+    :proposal(_, _) | :fetch(_, _) | :catch_up(_) => true
+  }
+}
 
 // Returns the receiver's reply.
 pub fn Cluster.deliver(
@@ -148,6 +197,7 @@ pub fn Cluster.deliver(
 ) -> ignorable Message? {
   require @is_honest(receiver), @is_genuine(message)
 
+  prove @nodes[receiver].is_within(@world) and message.is_within(@world)
   @nodes[receiver].receive(sender, message)
 }
 

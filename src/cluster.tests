@@ -44,3 +44,33 @@ test "only what was written or signed is genuine" {
   expect cluster.is_genuine(:votes([Vote { poll, voter: 0, block: 1 }]))
   expect not cluster.is_genuine(:votes([Vote { poll, voter: each(0, 3), block: 2 }]))
 }
+
+test "a vote for a block that was never written is delivered, and counts for nothing" {
+  var cluster = Cluster(committee_of([1, 9]), [1], 1)
+  lies = Step.all.map(step => Vote { poll: Poll { round: 1, step }, voter: 1, block: 2 })
+  expect not cluster.is_genuine(:votes(lies))
+  for lie in lies { cluster.sign(lie) }
+  expect cluster.deliver(1, 0, :votes(lies)) == :fetch([2], genesis)
+
+  // Nobody can sign it in an honest voter's name.
+  expect not cluster.is_genuine(:votes([Vote { ..lies[0], voter: 0 }]))
+
+  cluster.deliver(1, 0, :blocks([cluster.write_block(genesis)]))
+  while cluster.act(0, 100) is not none {}
+  expect cluster.nodes[0].waiting == Set.of(lies) and finalized_blocks(cluster) == [genesis]
+  expect lies.all(lie => cluster.world.ballots(lie.poll)[1] is :absent)
+}
+
+test "a vote that's signed before its block is written counts once the block arrives" {
+  var cluster = Cluster(committee_of([1, 9]), [1], 1)
+  early = Vote { poll: Poll { round: 1, step: :precommit }, voter: 1, block: 1 }
+  cluster.sign(early)
+  cluster.deliver(1, 0, :votes([early]))
+
+  block = cluster.write_block(genesis)
+  expect cluster.world.ballots(early.poll)[1] == :single(1) and cluster.is_genuine(:votes([early]))
+  expect cluster.act(0, 0) is none
+
+  cluster.deliver(1, 0, :blocks([block]))
+  expect cluster.act(0, 0) == :finalize(Finality { block: 1, round: 1 })
+}

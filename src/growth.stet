@@ -1,14 +1,18 @@
 // Whatever a node concludes from its own view is still true in any view that includes it. Nothing
 // here runs.
-import ./node { Finality, Node, builds_on_round, is_final, is_justified }
+import ./node { Finality, builds_on_round, is_final, is_justified }
 import ./rounds { Outcome, concludes, goes_no_further, opposes, rules_out, stops_at }
 import ./tree { BlockId }
 import ./view { Poll, Round, View, Vote }
 
 pub proof fn conclusions_survive(whole: View, part: View) {
   require whole.includes(part)
-  claim every node: Node {
-    if node.is_within(part) { node.is_within(whole) }
+  claim every view: View {
+    if part.includes(view) { whole.includes(view) }
+  }
+
+  claim every vote: Vote {
+    if part.covers(vote) { whole.covers(vote) }
   }
 
   claim every vote: Vote {

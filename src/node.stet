@@ -62,16 +62,21 @@ pub fn Node.best_tip(self) -> BlockId { @view.tree.best_tip(@finalized()) }
 // The voters take turns to be a round's primary.
 fn Node.primary_of(self, round: Round) -> Voter { (round - 1) % @view.committee.voter_count() }
 
-// The world has every block and vote that the node has, whether it's counted or waiting.
-pub spec fn Node.is_within(self, world: View) -> Bool {
-  world.includes(@view) and every vote in @waiting { world.covers(vote) }
+// The world has counted the vote, unless it's for a block that hasn't been written.
+pub spec fn accounts_for(world: View, vote: Vote) -> Bool {
+  world.covers(vote) or not world.tree.has(vote.block)
 }
 
-// The world has every block and vote in the message.
-pub fn Message.is_within(self, world: View) -> Bool {
+// The world has every block that the node has, and accounts for its votes, counted or waiting.
+pub spec fn Node.is_within(self, world: View) -> Bool {
+  world.includes(@view) and every vote in @waiting { accounts_for(world, vote) }
+}
+
+// The world has every block in the message, and accounts for every vote.
+pub spec fn Message.is_within(self, world: View) -> Bool {
   match self {
-    :blocks(blocks) => blocks.all(block => world.tree.parent(block.id) == block.parent)
-    :votes(votes) => votes.all(vote => world.covers(vote))
+    :blocks(blocks) => every block in blocks { world.tree.parent(block.id) == block.parent }
+    :votes(votes) => every vote in votes { accounts_for(world, vote) }
     :proposal(_, _) | :fetch(_, _) | :catch_up(_) => true
   }
 }
@@ -105,6 +110,10 @@ pub fn Node.receive(edit self, sender: Voter, message: Message) -> ignorable Mes
   // It makes nothing up.
   claim every world: View {
     if old @is_within(world) and message.is_within(world) { @is_within(world) }
+  }
+
+  claim every vote in @waiting {
+    old @waiting.has(vote) or (message is :votes(votes) and votes.has(vote))
   }
 
   // It takes in every member's vote, and every block whose parent it has.
@@ -158,6 +167,7 @@ fn Node.accept_blocks(edit self, blocks: [Block]) {
     }
   }
 
+  claim every vote in @waiting { old @waiting.has(vote) }
   claim @view.includes(old @view) and has_taken_in(@view.tree, old @view.tree, blocks)
   claim every vote: Vote {
     if old @holds(vote) { @holds(vote) }
@@ -193,8 +203,12 @@ fn Node.accept_votes(edit self, votes: [Vote]) {
     and identical(@view.tree, old @view.tree)
     and @view.includes(old @view)
   claim every world: View {
-    if old @is_within(world) and every vote in votes { world.covers(vote) } { @is_within(world) }
+    if old @is_within(world) and every vote in votes { accounts_for(world, vote) } {
+      @is_within(world)
+    }
   }
+
+  claim every vote in @waiting { old @waiting.has(vote) or votes.has(vote) }
 
   claim every vote: Vote {
     if old @holds(vote) or (votes.has(vote) and vote.voter < @view.committee.weights.size) {
@@ -205,12 +219,15 @@ fn Node.accept_votes(edit self, votes: [Vote]) {
   for at, vote in votes {
     invariant @view.committee == old @view.committee and identical(@view.tree, old @view.tree)
     invariant @view.includes(old @view)
+    invariant every each in @waiting { old @waiting.has(each) or votes.has(each) }
     invariant every each in @waiting {
       each.voter < @view.committee.weights.size and not @view.tree.has(each.block)
     }
 
     invariant every world: View {
-      if old @is_within(world) and every each in votes { world.covers(each) } { @is_within(world) }
+      if old @is_within(world) and every each in votes { accounts_for(world, each) } {
+        @is_within(world)
+      }
     }
 
     invariant every each: Vote {
@@ -329,7 +346,7 @@ pub fn Node.act(edit self, now: Tick) -> Action? {
   }
 
   // It counts its own vote, and that's all that it adds to its view.
-  claim @me == old @me
+  claim @me == old @me and identical(@waiting, old @waiting)
   claim if result is some(:vote(vote)) { @view.covers(vote) }
   claim every world: View {
     if old @is_within(world)
