@@ -36,6 +36,7 @@ pub type Node {
   pub readonly waiting: Set<Vote> = Set(),  // Votes for blocks that aren't known yet.
 }
   claim @me < @view.committee.weights.size
+  claim @finality is none or (@finality is some(finality) and @view.tree.has(finality.block))
   claim every vote in @waiting {
     vote.voter < @view.committee.weights.size and not @view.tree.has(vote.block)
   }
@@ -125,6 +126,12 @@ pub fn Node.receive(edit self, sender: Voter, message: Message) -> ignorable Mes
 
   claim if message is :blocks(blocks) { has_taken_in(@view.tree, old @view.tree, blocks) }
 
+  // It answers a fetch with all that it has of the ancestry.
+  claim if message is :fetch(wanted, known) {
+    (result is some(:blocks(blocks)) and old @view.tree.is_ancestry(blocks, wanted, known))
+      or (result is none and old @view.tree.is_ancestry([], wanted, known))
+  }
+
   match message {
     :blocks(blocks) => {
       @accept_blocks(blocks)
@@ -153,6 +160,13 @@ pub fn Node.receive(edit self, sender: Voter, message: Message) -> ignorable Mes
 // What to ask some peer now and then. This repairs lost messages, and brings together the votes
 // that a double voter sent to different nodes.
 pub fn Node.requests(self) -> List<Message> {
+  // It keeps asking for the block of every vote that's waiting.
+  claim every vote in @waiting {
+    result.last() is some(:fetch(wanted, known))
+      and wanted.has(vote.block)
+      and known == @finalized()
+  }
+
   var requests: List<Message> = [:catch_up(@round)]
   if @fetch_unknown(@waiting.map(vote => vote.block)) is some(fetch) { requests.push(fetch) }
   requests
@@ -242,6 +256,11 @@ fn Node.accept_votes(edit self, votes: [Vote]) {
 }
 
 fn Node.fetch_unknown(self, ids: [BlockId]) -> Message? {
+  claim every id in ids {
+    @view.tree.has(id)
+      or (result is some(:fetch(wanted, known)) and wanted.has(id) and known == @finalized())
+  }
+
   wanted = Set.of(ids.filter(id => not @view.tree.has(id))).keys()
   if wanted.is_empty() { none } else { :fetch(wanted, @finalized()) }
 }

@@ -108,13 +108,54 @@ pub fn Tree.best_tip(self, base: BlockId) -> BlockId {
   tip
 }
 
+// The block is among these, or else on the path to `known`.
+pub spec fn Tree.is_supplied(self, id: BlockId, blocks: [Block], known: BlockId) -> Bool {
+  id == genesis or @descends(known, id) or any block in blocks { block.id == id }
+}
+
+// The blocks are this tree's, oldest first, and leave no gap from any wanted block that it has back
+// to the path to `known`.
+pub spec fn Tree.is_ancestry(self, blocks: [Block], wanted: [BlockId], known: BlockId) -> Bool {
+  every at, block in blocks {
+    @parent(block.id) == block.parent
+      and @is_supplied(block.parent, blocks, known)
+      and every later in at..blocks.size { blocks[later].id >= block.id }
+  }
+    and every tip in wanted {
+      if @has(tip) { @is_supplied(tip, blocks, known) }
+    }
+}
+
 // The wanted blocks and their ancestors, oldest first, for someone who already has the path to
 // `known`. Wanted blocks that this tree doesn't have are left out.
 pub fn Tree.ancestry(self, wanted: [BlockId], known: BlockId) -> List<Block> {
+  claim @is_ancestry(result, wanted, known)
+
   var found = Set<Block>()
-  for tip in wanted {
+  for at, tip in wanted {
+    invariant every block in found {
+      @parent(block.id) == block.parent and @is_supplied(block.parent, found.keys(), known)
+    }
+
+    invariant every each in wanted[..at] {
+      if @has(each) { @is_supplied(each, found.keys(), known) }
+    }
+
     var id = tip, shared = known
     while @parent(id) is some(parent) {
+      invariant @descends(known, shared) and (@has(id) or id == tip)
+      invariant every block in found {
+        @parent(block.id) == block.parent
+          and (block.parent == id or @is_supplied(block.parent, found.keys(), known))
+      }
+
+      invariant every each in wanted[..at] {
+        if @has(each) { @is_supplied(each, found.keys(), known) }
+      }
+
+      invariant id == tip or @is_supplied(tip, found.keys(), known)
+
+      proof @descent_is_transitive(known, shared, @rewind(shared, id))
       shared = @rewind(shared, id)
       if shared == id or not found.add(Block { id, parent }) { break }
       id = parent
@@ -135,6 +176,10 @@ pub proof fn Tree.ancestors_line_up(self, id: BlockId, a: BlockId, b: BlockId) {
 
 pub proof fn Tree.is_rooted(self, id: BlockId) {
   claim if @has(id) { @descends(id, genesis) }
+}
+
+pub proof fn Tree.ancestors_are_known(self, id: BlockId, ancestor: BlockId) {
+  claim if @has(id) and @descends(id, ancestor) { @has(ancestor) }
 }
 
 pub proof fn Tree.agrees_on_ancestry(self, part: Tree, id: BlockId, ancestor: BlockId) {

@@ -42,3 +42,17 @@ test "an ancestry has just what the asker lacks, oldest first" {
   expect tree.ancestry([5, 99], 98).map(block => block.id) == [1, 4, 5]
   expect tree.ancestry([2], 6) == []
 }
+
+test "an ancestry matches the difference of two lists of paths" (
+  shape: List<u8>,
+  picks: List<u8>,
+  pick: u8,
+) {
+  parents = parents_from(shape)
+  wanted: List<BlockId> = picks.map(each => Int(each) % (parents.size + 1))
+  known = Int(pick) % (parents.size + 1)
+  lacking =
+    Set.of(wanted.flat_map(id => path_to(parents, id))).difference(Set.of(path_to(parents, known)))
+  expect tree_of(parents).ancestry(wanted, known)
+    == lacking.keys().sorted().map(id => Block { id, parent: parents[id - 1] })
+}

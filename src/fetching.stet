@@ -1,0 +1,51 @@
+// Why a waiting vote gets its block from any peer that has it. The program calls nothing here.
+import ./node { Node, has_taken_in }
+import ./tree { Block, BlockId, Tree }
+
+// The asker's request and the peer's reply both arrive. That's enough to count every waiting vote
+// whose block the peer has, however much of its ancestry was missing.
+pub fn one_fetch_is_enough(edit asker: Node, edit peer: Node, world: ProofOnly<Tree>) {
+  proved require world.includes(asker.view.tree) and world.includes(peer.view.tree)
+  claim every vote in old asker.waiting {
+    if (old peer).view.tree.has(vote.block) { asker.view.covers(vote) }
+  }
+
+  spec before = asker.view.tree
+  spec source = peer.view.tree
+  some(:fetch(wanted, known)) = asker.requests().last() else return
+  reply = peer.receive(asker.me, :fetch(wanted, known))
+  if reply is some(answer) { asker.receive(peer.me, answer) }
+
+  spec blocks = if reply is some(:blocks(sent)) { sent } else { List<Block>() }
+  prove every id in wanted {
+    if source.has(id) { asker.view.tree.has(id) }
+  } by {
+    is_joined_on(world, source, before, asker.view.tree, blocks, wanted, known, id)
+  }
+}
+
+// Each block of an ancestry comes after its parent, so the asker can add every one.
+proof fn is_joined_on(
+  world: Tree,
+  source: Tree,
+  before: Tree,
+  after: Tree,
+  blocks: [Block],
+  wanted: [BlockId],
+  known: BlockId,
+  id: BlockId,
+) {
+  require world.includes(source), world.includes(before), before.has(known)
+  require source.is_ancestry(blocks, wanted, known), source.is_supplied(id, blocks, known)
+  require after.includes(before), has_taken_in(after, before, blocks)
+  decreases id
+  claim after.has(id)
+
+  if blocks.find_where(block => block.id == id) is some(at) {
+    is_joined_on(world, source, before, after, blocks, wanted, known, blocks[at].parent)
+  } else if source.has(known) {
+    world.agrees_on_ancestry(source, known, id)
+    world.agrees_on_ancestry(before, known, id)
+    before.ancestors_are_known(known, id)
+  }
+}
