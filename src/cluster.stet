@@ -70,12 +70,14 @@ pub proof fn no_backed_block_is_left_out(cluster: Cluster, voter: Voter, backed:
   spec precommits = Poll { round: backed.round, step: :precommit }
   claim if not node.can_finalize()
       and node.round - 1 <= backed.round <= node.round
-      and is_final(node.view, backed)
-      and deepest_backed(node.view, precommits) returns _ {
+      and is_final(node.view, backed) {
     cluster.world.tree.descends(node.finalized(), backed.block)
   }
 
-  if is_final(node.view, backed) and deepest_backed(node.view, precommits) is some(block) {
+  if not is_final(node.view, backed) { return }
+  node.view.tree.is_rooted(backed.block)
+  node.view.ancestors_have_the_support(precommits, backed.block, genesis)
+  if deepest_backed(node.view, precommits) is some(block) {
     deepest = Finality { block, round: backed.round }
     conclusions_survive(cluster.world, node.view)
     deepest_has_every_backed_block(

@@ -41,6 +41,10 @@ pub fn Committee.weigh(self, passes: fn(Voter) -> Bool) -> Int {
 
   var sum = 0
   for voter, weight in @weights {
+    invariant 0 <= sum <= @weights[..voter].sum()
+
+    prove @weights[..voter].sum() + weight <= @total
+
     if passes(voter) { sum += weight }
   }
 

@@ -106,6 +106,10 @@ pub spec fn Node.is_as_far_as(self, other: Node) -> Bool {
 
 // Returns the reply to the sender, if there is one.
 pub fn Node.receive(edit self, sender: Voter, message: Message) -> ignorable Message? {
+  // No message can crash or hang a node.
+  claim never panics
+  claim terminates
+
   claim @is_as_far_as(old self)
 
   // It makes nothing up.
@@ -160,6 +164,9 @@ pub fn Node.receive(edit self, sender: Voter, message: Message) -> ignorable Mes
 // What to ask some peer now and then. This repairs lost messages, and brings together the votes
 // that a double voter sent to different nodes.
 pub fn Node.requests(self) -> List<Message> {
+  claim never panics
+  claim terminates
+
   // It keeps asking for the block of every vote that's waiting.
   claim every vote in @waiting {
     result.last() is some(:fetch(wanted, known))
@@ -320,6 +327,10 @@ spec fn Node.has_block_to_precommit(self) -> Bool {
 
 // Takes the next action that's due. Call it until it returns none.
 pub fn Node.act(edit self, now: Tick) -> Action? {
+  // No votes can crash or hang a node.
+  claim never panics except [run_out_of_rounds]
+  claim terminates
+
   // It never votes twice in one poll, or without the votes that justify it.
   claim if result is some(:vote(vote)) {
     vote.voter == @me
@@ -394,7 +405,7 @@ pub fn Node.act(edit self, now: Tick) -> Action? {
     }
     :finishing => {
       estimate = (try outcome_of(@view, @round)).estimate
-      @round += 1
+      @round = @round.checked_add(1) else run_out_of_rounds()
       @stage = :prevoting
       @round_began = now
       proposes = @primary_of(@round) == @me and estimate > @finalized()
@@ -403,6 +414,9 @@ pub fn Node.act(edit self, now: Tick) -> Action? {
     }
   }
 }
+
+// A node goes through the rounds one at a time, so no message can bring this on early.
+fn run_out_of_rounds() -> never { panic("a node has completed 2^63 - 1 rounds") }
 
 // Late precommits for older rounds are left alone, since whatever a later round finalizes includes
 // their block.

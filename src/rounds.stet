@@ -8,6 +8,8 @@ pub spec fn double_weight(view: View, poll: Poll) -> Int {
 
 // The deepest block that a supermajority supports, which GRANDPA calls the GHOST.
 pub fn deepest_backed(view: View, poll: Poll) -> BlockId? {
+  claim never panics
+  claim terminates
   claim (result is none) == not view.backs(poll, genesis)
   claim if result is some(block) { view.tree.has(block) and view.backs(poll, block) }
 
@@ -135,6 +137,9 @@ pub spec fn concludes(view: View, round: Round, outcome: Outcome) -> Bool {
 // Returns none until the round is complete, which is when its precommits can't go past the block
 // that its prevotes back.
 pub fn outcome_of(view: View, round: Round) -> Outcome? {
+  claim never panics
+  claim terminates
+
   spec prevoted_now = deepest_backed(view, Poll { round, step: :prevote })
   claim (result is not none)
     == (prevoted_now is some(block) and stops_at(view, Poll { round, step: :precommit }, block))

@@ -98,6 +98,7 @@ pub fn Tree.best_tip(self, base: BlockId) -> BlockId {
 
   var level: List<BlockId> = [base], tip = base
   while level.min() is some(oldest) {
+    decreases if level.min() is some(least) { Int.max_value() - least + 1 } else { 0 }
     invariant @descends(tip, base) and (@has(tip) or not @has(base))
     invariant every id in level { @descends(id, base) and (@has(id) or not @has(base)) }
 
