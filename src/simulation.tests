@@ -1,6 +1,8 @@
 import ./committee { Weight }
 import ./fixtures { committee_of }
 import ./network { Partition }
+import ./rounds { outcome_of }
+import ./tree { Block }
 import ./view { Poll }
 
 fn calm(weights: [Weight], ticks: Tick, seed: Int = 1) -> Scenario {
@@ -90,6 +92,177 @@ test "the nodes catch a double voter once they're in touch again" {
 test "a silent third stops finality" {
   scenario = Scenario { ..calm([1, 1, 1], 100), double_voters: [2], tactic: :silent }
   expect run(scenario).settled.is_empty()
+}
+
+// One tick of a run, seen from outside.
+data Scene { now: Tick, before: Cluster, after: Cluster, sent: List<Envelope> }
+
+// What's due to arrive in each of the ticks after `now`.
+fn on_its_way(take network: Network, now: Tick, max_delay: Delay) -> List<List<Envelope>> {
+  List.filled_by(max_delay, at => network.arrivals(now + 1 + at))
+}
+
+// Only shows all that's sent if the scenario loses nothing.
+fn watch(scenario: Scenario, look: fn(Scene)) {
+  max_delay = scenario.conditions.max_delay
+  var simulation = run(Scenario { ..scenario, ticks: 0 })
+  for now in 1..=scenario.ticks {
+    before = simulation.cluster
+    earlier = on_its_way(simulation.network, now, max_delay)
+    simulation.tick()
+    var sent = List<Envelope>()
+    for at, due in on_its_way(simulation.network, now, max_delay) {
+      sent.extend(due[earlier[at].size..])
+    }
+
+    sent.sort_by(envelope => (envelope.sender, envelope.receiver))
+    look(Scene { now, before, after: simulation.cluster, sent })
+  }
+}
+
+fn Scene.honest_votes(self) -> List<Vote> {
+  rounds: List<Int> = List.filled_by(@after.latest_round(), at => at + 1)
+  rounds
+    .flat_map(round => @after.world.votes_in(round))
+    .filter(vote => @after.is_honest(vote.voter) and not @before.world.covers(vote))
+}
+
+fn Scene.to_every_other_node(self, sender: Voter, message: Message) -> List<Envelope> {
+  @after.nodes.keys()
+    .filter(receiver => receiver != sender)
+    .map(receiver => Envelope { sender, receiver, message })
+}
+
+fn with_two_liars(tactic: Tactic, ticks: Tick) -> Scenario {
+  Scenario { ..calm([1; 7], ticks), double_voters: [2, 5], tactic }
+}
+
+test "a node sends each of its votes to every other node at once" {
+  var count = 0
+  watch(
+    with_two_liars(:echo, 100),
+    scene => for vote in scene.honest_votes() {
+      count += 1
+      expect scene.to_every_other_node(vote.voter, :votes([vote])).all(each => scene.sent.has(each))
+    },
+  )
+
+  expect count >= 50
+}
+
+test "a primary that hasn't finalized its estimate proposes it to every other node" {
+  var count = 0
+  for seed in 0..4 {
+    watch(Scenario { ..with_two_liars(:scatter, 150), seed }, scene => {
+      var expected = List<Envelope>()
+      for voter, node in scene.after.nodes {
+        if node.round == scene.before.nodes[voter].round or (node.round - 1) % 7 != voter {
+          continue
+        }
+
+        last = outcome_of(node.view, node.round - 1) else panic("the last round is complete")
+        if last.estimate > node.finalized() {
+          count += 1
+          expected.append(scene.to_every_other_node(voter, :proposal(node.round, last.estimate)))
+        }
+      }
+
+      expect scene.sent.filter(envelope => envelope.message is :proposal(_, _)) == expected
+    })
+  }
+
+  expect count >= 3
+}
+
+data Lie { heard: BlockId, told: BlockId, finalized: BlockId, newest: BlockId }
+
+// Expects each double voter to answer each honest vote in the same poll, and to send nothing else.
+fn lies_told(tactic: Tactic) -> List<Lie> {
+  var lies = List<Lie>()
+  watch(with_two_liars(tactic, 150), scene => {
+    heard = scene.honest_votes()
+    answers = scene.sent.filter(envelope => not scene.after.is_honest(envelope.sender))
+    var answered = Set<(Voter, Vote)>()
+    for answer in answers {
+      :votes([told]) = answer.message else panic("a double voter only sends votes")
+      vote = heard.first_where(each => each.voter == answer.receiver and each.poll == told.poll)
+        else panic("a double voter only answers a vote")
+      expect told.voter == answer.sender and answered.add((answer.sender, vote))
+      lies.push(Lie {
+        heard: vote.block,
+        told: told.block,
+        finalized: scene.before.nodes[vote.voter].finalized(),
+        newest: scene.after.newest_block,
+      })
+    }
+
+    expect answers.size == 2 * heard.size
+  })
+
+  lies
+}
+
+test "echo tells each node that it voted for the same block" {
+  lies = lies_told(:echo)
+  expect lies.size >= 100 and lies.all(lie => lie.told == lie.heard)
+}
+
+test "scatter tells each node of any block from its finalized one to the newest" {
+  lies = lies_told(:scatter)
+  expect lies.all(lie => lie.finalized <= lie.told <= lie.newest)
+  expect 2 * lies.count(lie => lie.told != lie.heard) > lies.size
+  expect lies.any(lie => lie.told == lie.finalized and genesis < lie.told < lie.heard)
+  expect lies.any(lie => lie.heard < lie.told == lie.newest)
+}
+
+test "a silent voter sends nothing" {
+  watch(with_two_liars(:silent, 100), scene => {
+    expect scene.sent.all(envelope => scene.after.is_honest(envelope.sender))
+  })
+}
+
+test "once every delay, each node asks one other voter, and in time it asks them all" {
+  var pairs = Set<(Voter, Voter)>()
+  watch(Scenario { ..calm([1; 4], 120), double_voters: [1] }, scene => {
+    requests = scene.sent.filter(envelope => envelope.message is :catch_up(_))
+    expect requests.map(request => request.sender)
+      == if scene.now % 4 == 0 { [0, 2, 3] } else { [] }
+    for request in requests { pairs.add((request.sender, request.receiver)) }
+  })
+
+  expect pairs == Set.of([(0, 1), (0, 2), (0, 3), (2, 0), (2, 1), (2, 3), (3, 0), (3, 1), (3, 2)])
+}
+
+test "each interval, a random node writes on its best branch, and tells every other node" {
+  var writers = Set<Voter>()
+  watch(Scenario { ..with_two_liars(:echo, 120), forks: 0 }, scene => {
+    id = scene.after.newest_block
+    expect id == scene.now / 3
+    if id == scene.before.newest_block { return }
+    (writer, node) = scene.after.nodes
+        .map((voter, node) => (voter, node))
+        .first_where(((_, node)) => node.view.tree.has(id))
+      else panic("the writer has its own block")
+    writers.add(writer)
+    expect node.best_tip() == id
+
+    parent = node.view.tree.parent(id) else panic("it isn't genesis")
+    news = Message.blocks([Block { id, parent }])
+    expect scene.to_every_other_node(writer, news).all(each => scene.sent.has(each))
+  })
+
+  expect writers == Set.of([0, 1, 3, 4, 6])
+}
+
+test "the given share of writes has two blocks, and none has if that's 0" {
+  (forks, least, most) = each((0, 0, 0), (1, 10, 30), (30, 540, 660), (100, 2000, 2000))
+  simulation = run(Scenario { ..calm([1], 2000), block_interval: 1, forks })
+  expect least <= simulation.cluster.newest_block - 2000 <= most
+
+  // A lone node has every block at once, so it only forks when it writes two.
+  tree = simulation.cluster.world.tree
+  blocks: List<BlockId> = List.filled_by(simulation.cluster.newest_block, id => id)
+  expect blocks.count(id => tree.children_of(id).size > 1) == simulation.cluster.newest_block - 2000
 }
 
 type SmallWeight = Int where 1 <= it <= 5
