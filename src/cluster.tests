@@ -1,5 +1,5 @@
 import ./committee { Weight }
-import ./fixtures { committee_of }
+import ./fixtures { committee_of, forked }
 import ./view { Poll, Step }
 
 // Voters 0 and 1 never hear each other, and each knows a different child of genesis. Voter 2 is
@@ -73,4 +73,49 @@ test "a vote that's signed before its block is written counts once the block arr
 
   cluster.deliver(1, 0, :blocks([block]))
   expect cluster.act(0, 0) == :finalize(Finality { block: 1, round: 1 })
+}
+
+fn Cluster.tell_everyone(edit self, sender: Voter, message: Message) {
+  for receiver in @nodes.keys() { @deliver(sender, receiver, message) }
+}
+
+// Lets the nodes act, and hear each other's votes, until none has more to do. Returns the prevotes.
+fn Cluster.settle(edit self, now: Tick) -> List<BlockId> {
+  var prevoted = List<BlockId>(), is_busy = true
+  while is_busy {
+    is_busy = false
+    for voter in @nodes.keys() {
+      action = @act(voter, now) else continue
+      is_busy = true
+      :vote(vote) = action else continue
+      if vote.poll.step is :prevote { prevoted.push(vote.block) }
+      @tell_everyone(voter, :votes([vote]))
+    }
+  }
+
+  prevoted
+}
+
+test "a primary that proposes different blocks to different nodes only wastes its own round" {
+  var cluster = Cluster(committee_of([1, 1, 1, 1]), [1], 10)
+  blocks = forked.map(parent => cluster.write_block(parent))
+
+  // In round 1, two nodes only know the shorter branch, so all three precommit block 1.
+  cluster.tell_everyone(1, :blocks([blocks[0], blocks[3], blocks[4]]))
+  cluster.deliver(1, 3, :blocks(blocks))
+  expect cluster.settle(20) == [5, 5, 6]
+  cluster.tell_everyone(1, :blocks(blocks))
+  _ = cluster.settle(40)
+
+  // Round 2's primary adds a late prevote, which gives it any block from 1 to 5 to propose.
+  late = Vote { poll: Poll { round: 1, step: :prevote }, voter: 1, block: 5 }
+  cluster.sign(late)
+  cluster.tell_everyone(1, :votes([late]))
+  for (voter, block) in [(0, 4), (2, 5), (3, 1)] { cluster.deliver(1, voter, :proposal(2, block)) }
+  expect cluster.settle(60) == [5, 5, 6]
+  expect cluster.settle(80) == [] and finalized_blocks(cluster) == [1, 1, 1]
+
+  // It has no say in round 3.
+  cluster.deliver(1, 0, :proposal(3, 5))
+  expect cluster.settle(100) == [6, 6, 6] and finalized_blocks(cluster) == [6, 6, 6]
 }

@@ -3,7 +3,7 @@ import ./fixtures { committee_of }
 import ./network { Partition }
 import ./rounds { outcome_of }
 import ./tree { Block }
-import ./view { Poll }
+import ./view { Poll, Round, Step }
 
 fn calm(weights: [Weight], ticks: Tick, seed: Int = 1) -> Scenario {
   Scenario {
@@ -298,6 +298,17 @@ fn stormy(
   scenario
 }
 
+// Every block that any node ever finalized is on the path to the newest of them.
+fn Simulation.is_on_one_path(self) -> Bool {
+  var path = List<BlockId>(), at = @settled.keys().max() else genesis
+  while @cluster.world.tree.parent(at) is some(parent) {
+    path.push(at)
+    at = parent
+  }
+
+  path.sorted() == @settled.keys().sorted()
+}
+
 test "after any storm, there's one path, and every node finalizes new blocks" (
   members: [Member; 6],
   starts: [u8; 2],
@@ -310,12 +321,96 @@ test "after any storm, there's one path, and every node finalizes new blocks" (
   after = run(Scenario { ..scenario, ticks: 500 })
   expect after.has_everyone_passed(newest_block_at(scenario, 130))
 
-  // Every block that any node ever finalized is on the path to the newest of them.
-  var path = List<BlockId>(), at = after.settled.keys().max() else genesis
-  while after.cluster.world.tree.parent(at) is some(parent) {
-    path.push(at)
-    at = parent
+  expect after.is_on_one_path()
+}
+
+test "after any storm, over two thirds of the weight finalize without the rest" (
+  members: [Member; 6],
+  starts: [u8; 2],
+  tactic: Tactic,
+  seed: Int,
+) {
+  set_time_limit(120s)
+  var scenario = stormy(members, starts, tactic, 0, seed)
+
+  // As many honest voters as can be spared are cut off for good, just as the storm ends.
+  var weight = scenario.committee.weigh(voter => not scenario.double_voters.has(voter))
+  var staying = List<Voter>(), leaving = List<Voter>()
+  for voter, member in members {
+    if scenario.double_voters.has(voter) { continue }
+    if 3 * (weight - member.weight) > 2 * scenario.committee.total {
+      weight -= member.weight
+      leaving.push(voter)
+    } else {
+      staying.push(voter)
+    }
   }
 
-  expect path.sorted() == after.settled.keys().sorted()
+  scenario.conditions.partitions.push(split(130, 999, staying, leaving))
+  after = run(Scenario { ..scenario, ticks: 500 })
+  newest = newest_block_at(scenario, 130)
+  expect staying.all(voter => after.cluster.nodes[voter].finalized() > newest)
+  expect after.is_on_one_path()
+}
+
+// Lies that none of the command's tactics tells.
+type Trick =
+  | never_written    // vote for a block that will never exist
+  | not_written_yet  // vote for one of the next blocks to be written
+  | later_rounds     // vote in rounds that are still to come
+  | split_proposals  // as primary, propose a different block to each node
+
+fn Simulation.trick_message(edit self, trick: Trick, liar: Voter, target: Voter) -> Message {
+  round = @cluster.nodes[target].round
+  newest = @cluster.newest_block
+  any_open_block = @rng.between(@cluster.nodes[target].finalized(), newest)
+  (lie_round, block) = match trick {
+    :never_written => (round, Int.max_value() - @rng.below(3))
+    :not_written_yet => (round, newest + @rng.between(1, 4))
+    :later_rounds => ([round + 1, round + 2, Int.max_value()][@rng.below(3)], any_open_block)
+    :split_proposals => return :proposal(round, @acceptable_proposal(target) else any_open_block)
+  }
+
+  lies = Step.all.map(step => Vote { poll: Poll { round: lie_round, step }, voter: liar, block })
+  for lie in lies { @cluster.sign(lie) }
+  :votes(lies)
+}
+
+// A random one of the blocks that the node would follow, if its primary proposed it.
+fn Simulation.acceptable_proposal(edit self, target: Voter) -> BlockId? {
+  node = @cluster.nodes[target]
+  last = try outcome_of(node.view, try Round.of(node.round - 1))
+  node.view.tree.rewind(last.prevoted, @rng.between(last.estimate, last.prevoted))
+}
+
+test "the nodes keep finalizing one path, though the liars never stop their tricks" (
+  members: [Member; 6],
+  starts: [u8; 2],
+  tactic: Tactic,
+  seed: Int,
+) {
+  set_time_limit(120s)
+  tricks: List<Trick> =
+    each([:never_written], [:not_written_yet], [:later_rounds], [:split_proposals], Trick.all)
+
+  // As many lie as can, so several primaries in a row may be dishonest.
+  willing = members.map(member => Member { ..member, would_lie: true })
+  var simulation = run(Scenario { ..stormy(willing, starts, tactic, 0, seed), ticks: 0 })
+  var halfway = genesis
+  for now in 1..=500 {
+    simulation.tick()
+    if now == 250 { halfway = simulation.cluster.newest_block }
+    if now % 4 != 0 { continue }
+    for liar in copy simulation.cluster.dishonest {
+      for target in simulation.cluster.nodes.keys() {
+        trick = tricks[simulation.rng.below(tricks.size)]
+        simulation.send(liar, target, simulation.trick_message(trick, liar, target))
+      }
+    }
+  }
+
+  expect simulation.has_everyone_passed(halfway) and simulation.is_on_one_path()
+  if tricks.has(:never_written) {
+    expect simulation.cluster.nodes.all((_, node) => not node.waiting.is_empty())
+  }
 }
