@@ -34,3 +34,12 @@ test "a partition stops what leaves or arrives while it lasts" {
 test "a partition spares each group's own messages, and a voter that's in no group" {
   expect gets_through(0, 1, 15) and gets_through(3, each(0, 2), 15) and gets_through(2, 3, 15)
 }
+
+test "partitions that overlap each cut their own groups apart" {
+  partitions =
+    [1, 2].map(other => Partition { begins: 0, heals: 9, groups: [Set.of([0]), Set.of([other])] })
+
+  var network = Network(Conditions { max_delay: 1, partitions }, random.new(1))
+  for (sender, receiver) in [(0, 1), (0, 2), (1, 2)] { network.send(5, letter(sender, receiver)) }
+  expect network.arrivals(6) == [letter(1, 2)]
+}

@@ -147,6 +147,16 @@ test "only the primary's proposal is followed, and only up to the last prevoted 
   expect prevote_after_proposal(1, each(0, 5, 7, 99)) == 6
 }
 
+test "a proposal is kept for its own round, and has no say in any other" {
+  (round, prevote) = each((2, 5), (6, 6))  // Voter 1 is the primary of both.
+  var node = node_knowing(forked)
+  node.receive(1, :proposal(round, 4))
+  node.hear(1, :prevote, [4, 4, 4])
+  node.hear(1, :precommit, [1, 1, 1])
+  _ = node.actions_at(0)
+  expect node.actions_at(20) == [:vote(vote_of(0, 2, :prevote, prevote))]
+}
+
 test "a proposal can't lead a node away from its estimate" {
   var node = node_in_round_two()
   node.receive(1, :proposal(2, each(0..=7)))
@@ -251,6 +261,26 @@ test "asking a peer uncovers a double vote" {
   node.receive(1, :votes([vote_of(1, 1, :prevote, 6)]))
   node.ask(edit peer)
   expect node.view.ballots(Poll { round: 1, step: :prevote })[1] == :double(6, 5)
+}
+
+test "a peer passes on both halves of a double vote" {
+  lies = [vote_of(1, 1, :prevote, 5), vote_of(1, 1, :prevote, 6)]
+  var peer = node_knowing(forked, 3)
+  peer.receive(1, :votes(lies))
+  expect peer.receive(0, :catch_up(1)) == :votes(lies)
+}
+
+test "a peer sends the votes from the round before the asker's, up to its own round" {
+  var peer = node_knowing(forked, 3)
+  for round in 1..=3 {
+    for step in Step.all { peer.hear(round, step, [6, 6, 6]) }
+  }
+
+  _ = peer.actions_at(99)
+  peer.hear(4, :prevote, [6])
+  some(:votes(votes)) = peer.receive(0, :catch_up(3)) else panic("the peer has votes to send")
+  expect Set.of(votes.map(vote => vote.poll.round)) == Set.of([2, 3, 4])
+  expect peer.receive(0, :catch_up(each(6, Int.max_value()))) is none
 }
 
 test "a fetch that went unanswered is tried again" {

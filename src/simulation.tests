@@ -233,6 +233,33 @@ test "once every delay, each node asks one other voter, and in time it asks them
   expect pairs == Set.of([(0, 1), (0, 2), (0, 3), (2, 0), (2, 1), (2, 3), (3, 0), (3, 1), (3, 2)])
 }
 
+test "a node that has votes waiting also asks its peer for their blocks" {
+  var count = 0
+  watch(with_two_liars(:scatter, 150), scene => {
+    for asked in scene.sent.filter(envelope => envelope.message is :catch_up(_)) {
+      for message in scene.after.nodes[asked.sender].requests() {
+        if message is :fetch(_, _) { count += 1 }
+        expect scene.sent.has(Envelope { ..asked, message })
+      }
+    }
+  })
+
+  expect count > 0
+}
+
+test "the seed decides both the writers' forks and the network's delays" {
+  var block_counts = Set<BlockId>(), delays = Set<List<Int>>()
+  for seed in 0..5 {
+    block_counts.add(run(calm([1], 100, seed)).cluster.newest_block)
+
+    // By tick 3, all that has been sent is the first block.
+    simulation = run(Scenario { ..calm([1; 7], 3, seed), forks: 0 })
+    delays.add(on_its_way(simulation.network, 3, 4).map(due => due.size))
+  }
+
+  expect block_counts.size > 1 and delays.size > 1
+}
+
 test "each interval, a random node writes on its best branch, and tells every other node" {
   var writers = Set<Voter>()
   watch(Scenario { ..with_two_liars(:echo, 120), forks: 0 }, scene => {
