@@ -91,6 +91,37 @@ test "the whole report of a conflict" with scenarios {
   })
 }
 
+const readme_example =
+  "--voters 4 --double-voters 3 --partition 15-40:0,1/2 --ticks 55 --block-interval 6 --seed 3"
+
+test "the example in README.md" with scenarios {
+  with_tool(() => {
+    expect run_command(readme_example).stdout.contains("""
+      block   round  prevotes        precommits
+      ● #0
+      ● #1        1  ███████··· 3 ✓  ███████··· 3 ✓  ← 1 block finalized at tick 19
+      ├─○ #2      2  █████····· 2    ·········· 0
+      │ ○ #4      2  █████····· 2    ·········· 0
+      │ ○ #6      2  █████····· 2    ·········· 0
+      │ ○ #8      2  █████····· 2    ·········· 0
+      ● #3        2  ███████··· 3 ✓  ██████████ 4 ✓
+      ● #5        2  ███████··· 3 ✓  ██████████ 4 ✓  ← 2 blocks finalized at tick 35
+      ○ #7        3  ███████··· 3 ✓  █████····· 2
+      ○ #9        3  ███████··· 3 ✓  █████····· 2
+      ○ #10       3  █████····· 2    ·········· 0
+      ○ #11       3  ██········ 1    ·········· 0
+
+      """)
+  })
+}
+
+test "--round draws that round for every block" with scenarios {
+  with_tool(() => {
+    blocks = run_command("{readme_example} --round 1").stdout.lines()[5..16]
+    expect blocks.all(line => line.cut('#').1?.words().get(1) == "1")
+  })
+}
+
 test "the report says whether the dishonest weight is under a third" with scenarios {
   with_tool(() => {
     expect run_command("--weights 33,67 --double-voters 0").stdout.ends_with(

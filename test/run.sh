@@ -38,3 +38,10 @@ expect_exit 1 --ticks 20000 --double-voters 4-6 --partition 0-20000:0-1/2-3
 grep -q '^CONFLICT' out
 
 expect_exit 2 --double-voters 7
+
+# Output that's lost isn't reported as success. Not every system has a device that's always full.
+if [ -c /dev/full ]; then
+  code=0
+  "$PROGRAM" > /dev/full 2> err || code=$?
+  [ "$code" = 3 ] || { echo "expected exit code 3 for lost output, but got $code"; exit 1; }
+fi
