@@ -346,6 +346,7 @@ pub fn Node.act(edit self, now: Tick) -> Action? {
   // It only finalizes what the precommits back, and never takes a block back.
   claim if result is some(:finalize(finality)) {
     @finality == finality
+      and @finalized() == finality.block
       and is_final(@view, finality)
       and @view.tree.descends(finality.block, old @finalized())
   } else {
