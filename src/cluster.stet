@@ -83,13 +83,11 @@ pub proof fn no_backed_block_is_left_out(cluster: Cluster, voter: Voter, backed:
     deepest_has_every_backed_block(
       cluster.world, cluster.dishonest, node.view, precommits, backed.block,
     )
-    cluster.world.tree.is_rooted(block)
     if node.finality is some(finality) {
       final_blocks_line_up(cluster.world, cluster.dishonest, finality, deepest)
     }
 
     cluster.world.tree.agrees_on_ancestry(node.view.tree, block, node.finalized())
-    cluster.world.tree.agrees_on_ancestry(node.view.tree, block, backed.block)
     cluster.world.tree.descent_is_transitive(node.finalized(), block, backed.block)
   }
 }

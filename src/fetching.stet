@@ -44,6 +44,7 @@ proof fn is_joined_on(
   if blocks.find_where(block => block.id == id) is some(at) {
     is_joined_on(world, source, before, after, blocks, wanted, known, blocks[at].parent)
   } else if source.has(known) {
+    // The block is on the path to `known`, which is the same in both trees.
     world.agrees_on_ancestry(source, known, id)
     world.agrees_on_ancestry(before, known, id)
     before.ancestors_are_known(known, id)
