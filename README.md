@@ -37,18 +37,28 @@ Build it with `stet release -o out/finality`. Here voter 2 is cut off for a whil
 It exits with 0 if all finalized blocks lie on one path, 1 if they don't, 2 for a wrong option, and 3 if output was lost. A run of 200,000 ticks takes about a second. Time grows with the square of the number of voters, and of the length of a stall: 50,000 ticks with nothing finalized take about six seconds.
 
 ## What's proved
-- **With under a third of the weight dishonest, all finalized blocks lie on one path.** This is proved of the nodes' own code, for any committee and any number of rounds, however messages are lost, repeated or reordered, and whatever the dishonest voters sign (`finalized_blocks_lie_on_one_path` in src/cluster.stet).
+- **With under a third of the weight dishonest, all finalized blocks lie on one path.** This is proved of the nodes' own code, for any committee and any number of rounds, however messages are lost, repeated or reordered, and whatever the dishonest voters sign or propose. That includes votes for blocks that are written later, or never (`finalized_blocks_lie_on_one_path` in src/cluster.stet).
 - An honest node never votes twice in one step. It only finalizes a block with enough precommits, and never takes one back.
-- A vote supports its block's ancestors, and a voter's weight counts at most once for any block.
-- No vote is counted until its block's whole ancestry is known. Until then it waits, and it's counted when the block arrives. Fetching the block is only tested.
-- The search for the deepest supported block finds one whenever there is one, and no descendant of it has enough support, unless the double voters alone are enough.
+- **A voter's weight counts at most once for any block,** and a vote supports its block's ancestors.
+- **No vote is counted until its block's whole ancestry is known.** Until then it waits, whatever else the node does, and it's counted when the block arrives.
+- A node's requests always name the blocks that its votes are waiting for. One request and one reply are enough to count every such vote whose block the peer has (`one_fetch_is_enough` in src/fetching.stet). That the simulation sends the requests is only tested.
+- The search for the deepest supported block finds one whenever there is one, and no descendant of it has enough support, unless the double voters alone are enough. That's the block that a node precommits or finalizes.
+- With under a third dishonest, a node that has nothing left to do has finalized every block that it has counted enough precommits for, in its round or the one before. Precommits for older rounds finalize nothing.
 - With under a third dishonest, an estimate includes everything that its round could still finalize. It is never a block that the round has ruled out, apart from genesis.
+- A node only waits for its timer, or for votes that it lacks. That those votes will come isn't proved.
+- A primary proposes its estimate just when it hasn't finalized it, and keeps its own proposal. That nodes follow a proposal is only tested.
+- No message can make a node panic or loop forever. This doesn't limit its memory or time: a node keeps every vote and proposal, even for a block or a round that never comes, and goes through all its waiting votes whenever blocks arrive. So a dishonest voter could slow it down or fill its memory, though none of the command's tactics does.
 
 ## What's checked at run time
-There's no cryptography. In place of hashes and signatures, each delivery is checked against a record of what was really written and signed. So the proof takes it that nobody can forge an honest vote, give a block another parent, or vote for a block that was never written.
+There's no cryptography. In place of hashes and signatures, each delivery is checked against a record of what was really written and signed, including what honest nodes pass on. So the safety proof takes it that nobody can forge an honest vote, vote from outside the committee, give a block another parent, or send a block whose ancestry was never written.
 
 ## What's only tested
-Progress is only tested: generated runs with partitions, loss and double voters all finalize new blocks once the network heals. So are the timing of votes, the choice of the longest branch, catching up, the network, the options and the drawing.
+**Progress is only tested.** Generated runs with partitions, loss and double voters all finalize new blocks once over two thirds of the weight is honest and in touch, even if the rest never return. They do so too while the liars keep voting for blocks that don't exist, voting in later rounds, or proposing a different block to each node. The writers in those runs are honest.
+
+These are only tested as well:
+- that a node doesn't vote too early, chooses the longest branch, takes its turn as primary, and catches up
+- what the simulation sends, including each tactic's lies, and how often the writers fork
+- the network, the options, the report and the drawing
 
 ## Where things are
 All of these are in src/. NOTES.md has the rules that SPEC.md leaves open.
@@ -58,5 +68,6 @@ All of these are in src/. NOTES.md has the rules that SPEC.md leaves open.
 | tree, committee, view | Blocks, weights, and the votes that someone has seen |
 | rounds, node | What a round's votes say, and the rules that a node follows |
 | cluster, safety, growth | All the nodes together, and the proof that they agree |
+| fetching | The proof that a waiting vote gets its block |
 | network, simulation | Delays, partitions, writers and double voters |
 | options, drawing, report, main | The command |
