@@ -122,6 +122,29 @@ test "late precommits for the round before still finalize its block" {
   expect node.actions_at(31) == [:finalize(Finality { block: 5, round: 1 })]
 }
 
+test "a late precommit finalizes its block, though a later round has finalized less" {
+  var node = node_knowing(forked)
+  for (round, lie) in [(1, 1), (2, 4)] {
+    node.hear(round, :prevote, [5, 5, 5])
+    node.hear(round, :precommit, [5, lie])
+    _ = node.actions_at(20 * round)
+  }
+
+  expect node.round == 3 and node.finality == Finality { block: 4, round: 2 }
+
+  node.receive(3, :votes([vote_of(3, 1, :precommit, 5)]))
+  expect node.actions_at(41) == [:finalize(Finality { block: 5, round: 1 })]
+}
+
+test "enough precommits finalize a block, even in a round that the node hasn't reached" {
+  var node = node_knowing([0])
+  node.hear(3, :precommit, [2, 2, 2])
+  expect node.actions_at(0) == []
+
+  node.receive(1, :blocks([Block { id: 2, parent: 1 }]))
+  expect node.actions_at(0) == [:finalize(Finality { block: 2, round: 3 })]
+}
+
 test "a precommit waits for prevotes that include the estimate" {
   var node = node_in_round_two()
   _ = node.actions_at(50)
