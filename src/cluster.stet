@@ -62,15 +62,13 @@ pub proof fn finalized_blocks_lie_on_one_path(cluster: Cluster, a: Voter, b: Vot
 }
 
 // Once a node has nothing left to finalize, its path has every block that it has seen enough
-// precommits for, in this round or the one before.
+// precommits for, in any round.
 pub proof fn no_backed_block_is_left_out(cluster: Cluster, voter: Voter, backed: Finality) {
   require is_under_a_third(cluster.world.committee, cluster.dishonest), cluster.nodes.has(voter)
 
   spec node = cluster.nodes[voter]
   spec precommits = Poll { round: backed.round, step: :precommit }
-  claim if not node.can_finalize()
-      and node.round - 1 <= backed.round <= node.round
-      and is_final(node.view, backed) {
+  claim if not node.can_finalize() and is_final(node.view, backed) {
     cluster.world.tree.descends(node.finalized(), backed.block)
   }
 

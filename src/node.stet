@@ -304,9 +304,9 @@ pub spec fn Node.can_finalize_in(self, round: Round) -> Bool {
     and @view.tree.descends(block, @finalized())
 }
 
-// Precommits for the round before still count, since a node can move on before it has them all.
+// Every round counts, since its precommits can arrive before the node gets there, or long after.
 pub spec fn Node.can_finalize(self) -> Bool {
-  @can_finalize_in(@round) or (@round > 1 and @can_finalize_in(@round - 1))
+  any round: Round { @can_finalize_in(round) }
 }
 
 // What a node may be waiting for: its timer, or votes that it hasn't seen yet.
