@@ -17,7 +17,7 @@
 - The committee is fixed for a run. A node keeps every round's votes in memory, and never restarts.
 - A node prevotes two `--delay`s after its round begins. It precommits after four, or as soon as the prevotes can't go deeper, but never for a branch that leaves out the last estimate. It doesn't wait in a round that's already complete.
 - A round is complete when over two thirds of the weight has precommitted without going past the deepest prevoted block. GRANDPA's paper rules out each child of that block separately, which can be a little sooner.
-- A node finalizes by the precommits of its own round and the one before. Late precommits for older rounds are kept, but finalize nothing.
+- A node finalizes by the precommits of any round, even one that it left long ago or hasn't reached.
 - A vote for a block that's never written waits for ever. It counts for nothing, and doesn't make its voter a double voter.
 - Of equally long branches, the one whose tip was written first wins.
 - The voters take turns as primary, starting with voter 0. A primary that hasn't finalized its estimate proposes it, and a node prevotes on that branch if the proposal lies between its own estimate and the last prevoted block. The primary treats its own proposal in the same way.

@@ -43,7 +43,7 @@ It exits with 0 if all finalized blocks lie on one path, 1 if they don't, 2 for 
 - **No vote is counted until its block's whole ancestry is known.** Until then it waits, whatever else the node does, and it's counted when the block arrives.
 - A node's requests always name the blocks that its votes are waiting for. One request and one reply are enough to count every such vote whose block the peer has (`one_fetch_is_enough` in src/fetching.stet). That the simulation sends the requests is only tested.
 - The search for the deepest supported block finds one whenever there is one, and no descendant of it has enough support, unless the double voters alone are enough. That's the block that a node precommits or finalizes.
-- With under a third dishonest, a node that has nothing left to do has finalized every block that it has counted enough precommits for, in its round or the one before. Precommits for older rounds finalize nothing.
+- With under a third dishonest, a node that has nothing left to do has finalized every block that it has counted enough precommits for, whichever round they're for.
 - With under a third dishonest, an estimate includes everything that its round could still finalize. It is never a block that the round has ruled out, apart from genesis.
 - A node only waits for its timer, or for votes that it hasn't counted yet. That those votes and their blocks will come isn't proved.
 - A primary proposes its estimate just when it hasn't finalized it, and keeps its own proposal. That nodes follow a proposal is only tested.

@@ -1,7 +1,9 @@
 // The rules that an honest node follows. A node has no clock or network of its own: it's given the
 // time and the messages, and it returns what it wants to send.
 import ./committee { Committee, Voter }
-import ./rounds { Outcome, concludes, deepest_backed, is_stopped_at, outcome_of }
+import ./rounds {
+  Outcome, concludes, deepest_backed, deepest_follows_the_ballots, is_stopped_at, outcome_of,
+}
 import ./tree { Block, BlockId, Tree, genesis }
 import ./view { Poll, Round, View, Vote }
 
@@ -34,12 +36,14 @@ pub type Node {
   round_began: Tick = 0,
   proposals: Map<Round, BlockId> = Map(),
   pub readonly waiting: Set<Vote> = Set(),  // Votes for blocks that aren't known yet.
+  unchecked: Set<Round> = Set(),  // Rounds that have gained precommits since the node last acted.
 }
   claim @me < @view.committee.weights.size
   claim @finality is none or (@finality is some(finality) and @view.tree.has(finality.block))
   claim every vote in @waiting {
     vote.voter < @view.committee.weights.size and not @view.tree.has(vote.block)
   }
+  claim every round: Round { @unchecked.has(round) or not @can_finalize_in(round) }
 
   // Whatever a node does, it forgets no block and loses no vote. So a waiting vote is counted as
   // soon as its block is known.
@@ -213,6 +217,10 @@ fn Node.accept_blocks(edit self, blocks: [Block]) {
     @view.add_block(block)
   }
 
+  prove every round: Round { @unchecked.has(round) or not @can_finalize_in(round) } by {
+    stays_checked(@view, old @view, round, @finalized())
+  }
+
   waited = @waiting.keys()
   @waiting.clear()
   @accept_votes(waited)
@@ -258,7 +266,16 @@ fn Node.accept_votes(edit self, votes: [Vote]) {
     }
 
     if vote.voter >= @view.committee.voter_count() { continue }
-    if @view.tree.has(vote.block) { @view.count(vote) } else { @waiting.add(vote) }
+    if @view.tree.has(vote.block) { @count(vote) } else { @waiting.add(vote) }
+  }
+}
+
+fn Node.count(edit self, vote: Vote) {
+  spec before = self
+  @view.count(vote)
+  if vote.poll.step is :precommit { @unchecked.add(vote.poll.round) }
+  prove every round: Round { @unchecked.has(round) or not @can_finalize_in(round) } by {
+    stays_checked(@view, before.view, round, @finalized())
   }
 }
 
@@ -297,11 +314,32 @@ pub spec fn is_final(view: View, finality: Finality) -> Bool {
     and view.backs(Poll { round: finality.round, step: :precommit }, finality.block)
 }
 
-// The deepest block that the round's precommits back goes past the node's finalized block.
+// The deepest block that the round's precommits back goes past this one.
+spec fn goes_past(view: View, round: Round, base: BlockId) -> Bool {
+  deepest_backed(view, Poll { round, step: :precommit }) is some(block)
+    and block != base
+    and view.tree.descends(block, base)
+}
+
 pub spec fn Node.can_finalize_in(self, round: Round) -> Bool {
-  deepest_backed(@view, Poll { round, step: :precommit }) is some(block)
-    and block != @finalized()
-    and @view.tree.descends(block, @finalized())
+  goes_past(@view, round, @finalized())
+}
+
+// A round only needs another look once it has gained a precommit.
+proof fn stays_checked(after: View, before: View, round: Round, finalized: BlockId) {
+  require after.committee == before.committee, after.tree.includes(before.tree)
+
+  spec poll = Poll { round, step: :precommit }
+  claim if every voter: Voter { after.ballot(poll, voter) == before.ballot(poll, voter) } {
+    goes_past(after, round, finalized) == goes_past(before, round, finalized)
+  }
+
+  if every voter: Voter { after.ballot(poll, voter) == before.ballot(poll, voter) } {
+    deepest_follows_the_ballots(after, before, poll)
+    if deepest_backed(before, poll) is some(block) {
+      after.tree.agrees_on_ancestry(before.tree, block, finalized)
+    }
+  }
 }
 
 // Every round counts, since its precommits can arrive before the node gets there, or long after.
@@ -386,21 +424,18 @@ pub fn Node.act(edit self, now: Tick) -> Action? {
     }
   }
 
-  if @new_finality() is some(finality) {
-    @finality = finality
-    return :finalize(finality)
-  }
+  if @finalize() is some(finality) { return :finalize(finality) }
 
   match @stage {
     :prevoting => {
       vote = try @due_prevote(now)
-      @view.count(vote)
+      @count(vote)
       @stage = :precommitting
       :vote(vote)
     }
     :precommitting => {
       vote = try @due_precommit(now)
-      @view.count(vote)
+      @count(vote)
       @stage = :finishing
       :vote(vote)
     }
@@ -419,26 +454,47 @@ pub fn Node.act(edit self, now: Tick) -> Action? {
 // A node goes through the rounds one at a time, so no message can bring this on early.
 fn run_out_of_rounds() -> never { panic("a node has completed 2^63 - 1 rounds") }
 
-// Late precommits for older rounds are left alone, since whatever a later round finalizes includes
-// their block.
-fn Node.new_finality(self) -> Finality? {
-  claim (result is not none) == @can_finalize()
+// Finalizes the deepest block that any round's precommits back, if that's a new one.
+fn Node.finalize(edit self) -> Finality? {
+  claim (result is not none) == old @can_finalize()
+  claim identical(self, Node { ..old self, finality: @finality, unchecked: @unchecked })
   claim if result is some(finality) {
-    deepest_backed(@view, Poll { round: finality.round, step: :precommit }) == finality.block
+    @finality == finality
+      and deepest_backed(@view, Poll { round: finality.round, step: :precommit }) == finality.block
       and is_final(@view, finality)
-      and @view.tree.descends(finality.block, @finalized())
+      and @view.tree.descends(finality.block, old @finalized())
+  } else {
+    @finality == old @finality
   }
 
-  for round in max(@round - 1, 1)..=@round {
-    invariant if round == @round and round > 1 { not @can_finalize_in(round - 1) }
+  var found: Finality? = none, deepest = @finalized()
+  for round in @unchecked {
+    invariant deepest == (found?.block else @finalized())
+      and @view.tree.descends(deepest, @finalized())
+    invariant if found is some(finality) {
+      @can_finalize_in(finality.round)
+        and deepest_backed(@view, Poll { round: finality.round, step: :precommit }) == deepest
+    }
+
+    invariant every each: Round { _rest.has(each) or not goes_past(@view, each, deepest) }
 
     block = deepest_backed(@view, Poll { round, step: :precommit }) else continue
-    if block != @finalized() and @view.tree.is_descendant(block, @finalized()) {
-      return Finality { block, round }
+    if block != deepest and @view.tree.is_descendant(block, deepest) {
+      proof @view.tree.descent_is_transitive(block, deepest, @finalized())
+      prove every id: BlockId {
+        if @view.tree.descends(id, block) { @view.tree.descends(id, deepest) }
+      } by {
+        @view.tree.descent_is_transitive(id, block, deepest)
+      }
+
+      found = Finality { block, round }
+      deepest = block
     }
   }
 
-  none
+  @unchecked.clear()
+  if found is not none { @finality = found }
+  found
 }
 
 // This is worked out afresh each time, since late votes can lower the estimate.

@@ -1,9 +1,17 @@
 // What the votes in a view say about a round.
+import ./committee { Voter }
 import ./tree { BlockId, Tree, genesis }
 import ./view { Ballot, Poll, Round, View, is_sound }
 
 pub spec fn double_weight(view: View, poll: Poll) -> Int {
   view.committee.weight_of(voter => view.ballot(poll, voter) is :double(_, _))
+}
+
+// The block is on the path to some vote that isn't a double vote.
+spec fn is_voted_for(view: View, poll: Poll, block: BlockId) -> Bool {
+  any voter in 0..view.committee.weights.size {
+    view.ballot(poll, voter) is :single(tip) and view.tree.descends(tip, block)
+  }
 }
 
 // The deepest block that a supermajority supports, which GRANDPA calls the GHOST.
@@ -18,6 +26,15 @@ pub fn deepest_backed(view: View, poll: Poll) -> BlockId? {
       and not view.committee.is_supermajority(double_weight(view, poll)) {
     every newer: BlockId {
       if newer > block { not view.backs(poll, newer) }
+    }
+  }
+
+  // Even then, it's the newest backed block that someone voted for.
+  claim if result is some(block) {
+    (block == genesis or is_voted_for(view, poll, block)) and every newer: BlockId {
+      if newer > block {
+        not (view.backs(poll, newer) and is_voted_for(view, poll, newer))
+      }
     }
   }
 
@@ -38,7 +55,18 @@ pub fn deepest_backed(view: View, poll: Poll) -> BlockId? {
       }
     }
 
+    invariant every newer: BlockId {
+      if newer > limit {
+        not (view.backs(poll, newer) and is_voted_for(view, poll, newer))
+      }
+    }
+
     top = newest_tip(tips)
+    prove top == genesis or is_voted_for(view, poll, top)
+    prove every newer: BlockId {
+      if top < newer <= limit { not is_voted_for(view, poll, newer) }
+    }
+
     prove every newer: BlockId {
       if top < newer <= limit { view.support(poll, newer) <= double_weight(view, poll) }
     } by {
@@ -51,6 +79,32 @@ pub fn deepest_backed(view: View, poll: Poll) -> BlockId? {
     if support_at(view, proof_only(poll), tips, top) >= threshold { return top }
     spec limit = top - 1
     tips = rewound(view.tree, tips, top - 1)
+  }
+}
+
+// Only a vote in a poll can change its deepest backed block. New blocks and other polls can't.
+pub proof fn deepest_follows_the_ballots(after: View, before: View, poll: Poll) {
+  require after.committee == before.committee, after.tree.includes(before.tree)
+  require every voter: Voter { after.ballot(poll, voter) == before.ballot(poll, voter) }
+  claim deepest_backed(after, poll) == deepest_backed(before, poll)
+
+  same_ballots_agree(after, before, poll, genesis)
+  if deepest_backed(after, poll) is some(block) { same_ballots_agree(after, before, poll, block) }
+  if deepest_backed(before, poll) is some(block) { same_ballots_agree(after, before, poll, block) }
+}
+
+proof fn same_ballots_agree(after: View, before: View, poll: Poll, block: BlockId) {
+  require after.committee == before.committee, after.tree.includes(before.tree)
+  require every voter: Voter { after.ballot(poll, voter) == before.ballot(poll, voter) }
+  claim after.backs(poll, block) == before.backs(poll, block)
+  claim is_voted_for(after, poll, block) == is_voted_for(before, poll, block)
+
+  prove every tip: BlockId {
+    if before.tree.has(tip) {
+      after.tree.descends(tip, block) == before.tree.descends(tip, block)
+    }
+  } by {
+    after.tree.agrees_on_ancestry(before.tree, tip, block)
   }
 }
 
