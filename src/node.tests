@@ -313,3 +313,14 @@ test "a fetch that went unanswered is tried again" {
   expect tally(node.view, Poll { round: 1, step: :prevote }, 4) == 1
   expect node.requests() == [:catch_up(1)]
 }
+
+// A test is stopped after a fixed number of steps, so this one fails if the work is squared.
+test "votes that are waiting for other blocks don't slow a new block down" {
+  var node = node_knowing([])
+  for round in 1..=30_000 {
+    node.receive(3, :votes([vote_of(3, round, :prevote, 1_000_000 + round)]))
+  }
+
+  for id in 1..=30_000 { node.receive(1, :blocks([Block { id, parent: id - 1 }])) }
+  expect node.best_tip() == 30_000
+}
