@@ -324,3 +324,32 @@ test "votes that are waiting for other blocks don't slow a new block down" {
   for id in 1..=30_000 { node.receive(1, :blocks([Block { id, parent: id - 1 }])) }
   expect node.best_tip() == 30_000
 }
+
+// What a liar can make a node keep.
+type Hoard = many_unknown_blocks | one_unknown_block | later_rounds | proposals
+
+test "no hoard of lies slows down the messages that have nothing to do with it" {
+  hoard = each(Hoard.all)
+  unknown = 1_000_000
+  var node = node_knowing([])
+  for round in 2..30_000 {
+    node.receive(3, match hoard {
+      :many_unknown_blocks => :votes([vote_of(3, round, :precommit, unknown + round)])
+      :one_unknown_block => :votes([vote_of(3, round, :precommit, unknown)])
+      :later_rounds => :votes([vote_of(3, round, :precommit, genesis)])
+      :proposals => :proposal(4 * round, unknown)
+    })
+  }
+
+  for id in 1..=30_000 {
+    node.receive(1, :blocks([Block { id, parent: id - 1 }]))
+    node.receive(3, :blocks([Block { id: unknown, parent: unknown - 1 }]))
+    node.receive(1, :votes([vote_of(1, 1, :precommit, genesis)]))
+    expect node.receive(1, :catch_up(1)) is some(:votes(_)) and node.act(0) is none
+
+    // A request has to name each missing block, but it needn't look at each vote.
+    if hoard != :many_unknown_blocks { expect node.requests().first() == :catch_up(1) }
+  }
+
+  expect node.best_tip() == 30_000
+}
