@@ -47,7 +47,7 @@ It exits with 0 if all finalized blocks lie on one path, 1 if they don't, 2 for 
 - With under a third dishonest, an estimate includes everything that its round could still finalize. It is never a block that the round has ruled out, apart from genesis.
 - A node only waits for its timer, or for votes that it hasn't counted yet. That those votes and their blocks will come isn't proved.
 - A primary proposes its estimate just when it hasn't finalized it, and keeps its own proposal. That nodes follow a proposal is only tested.
-- No message can make a node panic or loop forever. This doesn't limit its memory or time: a node keeps every vote and proposal, even for a block or a round that never comes, and goes through all its waiting votes whenever blocks arrive. So a dishonest voter could slow it down or fill its memory, though none of the command's tactics does.
+- No message can make a node panic or loop forever. This doesn't limit its memory or time: a node keeps every vote and proposal, even for a block or a round that never comes, so a dishonest voter could fill its memory. Its requests name every missing block, so they grow too, as they do under `--tactic scatter` while it's cut off. And it answers any request in full, even for the whole history.
 
 ## What's checked at run time
 There's no cryptography. In place of hashes and signatures, each delivery is checked against a record of what was really written and signed, including what honest nodes pass on. So the safety proof takes it that nobody can forge an honest vote, vote from outside the committee, give a block another parent, or send a block whose ancestry was never written.
@@ -57,6 +57,7 @@ There's no cryptography. In place of hashes and signatures, each delivery is che
 
 These are only tested as well:
 - that a node doesn't vote too early, chooses the longest branch, takes its turn as primary, and catches up
+- that the votes and proposals that a liar piles up don't slow down other messages
 - what the simulation sends, including each tactic's lies, and how often the writers fork
 - the network, the options, the report and the drawing
 
@@ -65,7 +66,7 @@ All of these are in src/. NOTES.md has the rules that SPEC.md leaves open.
 
 | Files | What they have |
 |-|-|
-| tree, committee, view | Blocks, weights, and the votes that someone has seen |
+| tree, committee, view, waiting | Blocks, weights, and the votes that someone has counted or is holding back |
 | rounds, node | What a round's votes say, and the rules that a node follows |
 | cluster, safety, growth | All the nodes together, and the proof that they agree |
 | fetching | The proof that a waiting vote gets its block |

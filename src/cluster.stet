@@ -41,7 +41,9 @@ spec fn is_by_a_liar(vote: Vote, world: View, dishonest: [Voter]) -> Bool {
 // The record has all that the node has, and no vote of the node's that it has yet to cast.
 spec fn is_in_step(node: Node, world: View, premature: Set<Vote>) -> Bool {
   world.includes(node.view)
-    and every vote in node.waiting { world.covers(vote) or premature.has(vote) }
+    and every vote: Vote {
+      if node.waiting.has(vote) { world.covers(vote) or premature.has(vote) }
+    }
     and (node.finality is none or (node.finality is some(finality) and is_final(world, finality)))
     and every poll: Poll {
       node.has_voted(poll) or world.ballot(poll, node.me) is :absent
@@ -196,7 +198,13 @@ pub fn Cluster.deliver(
   require @is_honest(receiver), @is_genuine(message)
 
   prove @nodes[receiver].is_within(@world) and message.is_within(@world)
-  @nodes[receiver].receive(sender, message)
+  reply = @nodes[receiver].receive(sender, message)
+  prove @nodes[receiver].is_within(@world)
+  prove every vote: Vote {
+    if @nodes[receiver].waiting.has(vote) { @world.covers(vote) or @premature.has(vote) }
+  }
+
+  reply
 }
 
 pub fn Cluster.act(edit self, voter: Voter, now: Tick) -> Action? {

@@ -1,5 +1,5 @@
 import ./committee { Weight }
-import ./fixtures { committee_of, forked }
+import ./fixtures { committee_of, forked, waiting_of }
 import ./view { Poll, Step }
 
 // Voters 0 and 1 never hear each other, and each knows a different child of genesis. Voter 2 is
@@ -57,7 +57,7 @@ test "a vote for a block that was never written is delivered, and counts for not
 
   cluster.deliver(1, 0, :blocks([cluster.write_block(genesis)]))
   while cluster.act(0, 100) is not none {}
-  expect cluster.nodes[0].waiting == Set.of(lies) and finalized_blocks(cluster) == [genesis]
+  expect cluster.nodes[0].waiting == waiting_of(lies) and finalized_blocks(cluster) == [genesis]
   expect lies.all(lie => cluster.world.ballots(lie.poll)[1] is :absent)
 }
 

@@ -1,13 +1,16 @@
 // Why a waiting vote gets its block from any peer that has it. The program calls nothing here.
 import ./node { Node, has_taken_in }
 import ./tree { Block, BlockId, Tree }
+import ./view { Vote }
 
 // The asker's request and the peer's reply both arrive. That's enough to count every waiting vote
 // whose block the peer has, however much of its ancestry was missing.
 pub fn one_fetch_is_enough(edit asker: Node, edit peer: Node, world: ProofOnly<Tree>) {
   proved require world.includes(asker.view.tree) and world.includes(peer.view.tree)
-  claim every vote in old asker.waiting {
-    if (old peer).view.tree.has(vote.block) { asker.view.covers(vote) }
+  claim every vote: Vote {
+    if (old asker).waiting.has(vote) and (old peer).view.tree.has(vote.block) {
+      asker.view.covers(vote)
+    }
   }
 
   spec before = asker.view.tree

@@ -3,6 +3,7 @@ import ./committee { Committee, Weight }
 import ./rounds { tallies }
 import ./tree { Block, BlockId, Tree, genesis }
 import ./view { Poll, View, Vote }
+import ./waiting { Waiting }
 
 // Block n has the parent `parents[n - 1]`.
 pub fn tree_of(parents: [BlockId]) -> Tree {
@@ -39,6 +40,12 @@ pub fn view_of(weights: [Weight], parents: [BlockId]) -> View {
 // Voter n votes for `blocks[n]`.
 pub fn count_all(edit view: View, poll: Poll, blocks: [BlockId]) {
   for voter, block in blocks { view.count(Vote { poll, voter, block }) }
+}
+
+pub fn waiting_of(votes: [Vote]) -> Waiting {
+  var waiting = Waiting()
+  for vote in votes { waiting.add(vote) }
+  waiting
 }
 
 pub fn tally(view: View, poll: Poll, block: BlockId) -> Int { tallies(view, poll, [block])[0] }

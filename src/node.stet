@@ -6,6 +6,7 @@ import ./rounds {
 }
 import ./tree { Block, BlockId, Tree, genesis }
 import ./view { Poll, Round, View, Vote }
+import ./waiting { Waiting }
 
 pub type Tick = Int where it >= 0
 pub type Delay = u32 where it >= 1
@@ -35,13 +36,15 @@ pub type Node {
   max_delay: Delay,  // How long a message should take at most. Only progress depends on it.
   round_began: Tick = 0,
   proposals: Map<Round, BlockId> = Map(),
-  pub readonly waiting: Set<Vote> = Set(),  // Votes for blocks that aren't known yet.
+  pub readonly waiting: Waiting,
   unchecked: Set<Round> = Set(),  // Rounds that have gained precommits since the node last acted.
 }
   claim @me < @view.committee.weights.size
   claim @finality is none or (@finality is some(finality) and @view.tree.has(finality.block))
-  claim every vote in @waiting {
-    vote.voter < @view.committee.weights.size and not @view.tree.has(vote.block)
+  claim every vote: Vote {
+    if @waiting.has(vote) {
+      vote.voter < @view.committee.weights.size and not @view.tree.has(vote.block)
+    }
   }
   claim every round: Round { @unchecked.has(round) or not @can_finalize_in(round) }
 
@@ -56,7 +59,7 @@ pub type Node {
 pub fn Node.new(take committee: Committee, me: Voter, max_delay: Delay) -> Node {
   require me < committee.voter_count()
 
-  Node { me, view: View(committee), max_delay }
+  Node { me, view: View(committee), max_delay, waiting: Waiting() }
 }
 
 pub fn Node.finalized(self) -> BlockId { @finality?.block else genesis }
@@ -74,7 +77,9 @@ pub spec fn accounts_for(world: View, vote: Vote) -> Bool {
 
 // The world has every block that the node has, and accounts for its votes, counted or waiting.
 pub spec fn Node.is_within(self, world: View) -> Bool {
-  world.includes(@view) and every vote in @waiting { accounts_for(world, vote) }
+  world.includes(@view) and every vote: Vote {
+    if @waiting.has(vote) { accounts_for(world, vote) }
+  }
 }
 
 // The world has every block in the message, and accounts for every vote.
@@ -121,8 +126,10 @@ pub fn Node.receive(edit self, sender: Voter, message: Message) -> ignorable Mes
     if old @is_within(world) and message.is_within(world) { @is_within(world) }
   }
 
-  claim every vote in @waiting {
-    old @waiting.has(vote) or (message is :votes(votes) and votes.has(vote))
+  claim every vote: Vote {
+    if @waiting.has(vote) {
+      old @waiting.has(vote) or (message is :votes(votes) and votes.has(vote))
+    }
   }
 
   // It takes in every member's vote, and every block whose parent it has.
@@ -172,14 +179,17 @@ pub fn Node.requests(self) -> List<Message> {
   claim terminates
 
   // It keeps asking for the block of every vote that's waiting.
-  claim every vote in @waiting {
-    result.last() is some(:fetch(wanted, known))
-      and wanted.has(vote.block)
-      and known == @finalized()
+  claim every vote: Vote {
+    if @waiting.has(vote) {
+      result.last() is some(:fetch(wanted, known))
+        and wanted.has(vote.block)
+        and known == @finalized()
+    }
   }
 
   var requests: List<Message> = [:catch_up(@round)]
-  if @fetch_unknown(@waiting.map(vote => vote.block)) is some(fetch) { requests.push(fetch) }
+  wanted = @waiting.blocks()
+  if not wanted.is_empty() { requests.push(:fetch(wanted, @finalized())) }
   requests
 }
 
@@ -192,7 +202,10 @@ fn Node.accept_blocks(edit self, blocks: [Block]) {
     }
   }
 
-  claim every vote in @waiting { old @waiting.has(vote) }
+  claim every vote: Vote {
+    if @waiting.has(vote) { old @waiting.has(vote) }
+  }
+
   claim @view.includes(old @view) and has_taken_in(@view.tree, old @view.tree, blocks)
   claim every vote: Vote {
     if old @holds(vote) { @holds(vote) }
@@ -213,6 +226,11 @@ fn Node.accept_blocks(edit self, blocks: [Block]) {
     }
 
     invariant @view.tree.includes(old @view.tree)
+    invariant every id: BlockId {
+      if @view.tree.has(id) {
+        old @view.tree.has(id) or any each in blocks[..at] { each.id == id }
+      }
+    }
 
     @view.add_block(block)
   }
@@ -221,8 +239,8 @@ fn Node.accept_blocks(edit self, blocks: [Block]) {
     stays_checked(@view, old @view, round, @finalized())
   }
 
-  waited = @waiting.keys()
-  @waiting.clear()
+  arrived = blocks.map(block => block.id).filter(id => @view.tree.has(id))
+  waited = @waiting.release(arrived)
   @accept_votes(waited)
 }
 
@@ -237,7 +255,9 @@ fn Node.accept_votes(edit self, votes: [Vote]) {
     }
   }
 
-  claim every vote in @waiting { old @waiting.has(vote) or votes.has(vote) }
+  claim every vote: Vote {
+    if @waiting.has(vote) { old @waiting.has(vote) or votes.has(vote) }
+  }
 
   claim every vote: Vote {
     if old @holds(vote) or (votes.has(vote) and vote.voter < @view.committee.weights.size) {
@@ -248,9 +268,8 @@ fn Node.accept_votes(edit self, votes: [Vote]) {
   for at, vote in votes {
     invariant @view.committee == old @view.committee and identical(@view.tree, old @view.tree)
     invariant @view.includes(old @view)
-    invariant every each in @waiting { old @waiting.has(each) or votes.has(each) }
-    invariant every each in @waiting {
-      each.voter < @view.committee.weights.size and not @view.tree.has(each.block)
+    invariant every each: Vote {
+      if @waiting.has(each) { old @waiting.has(each) or votes.has(each) }
     }
 
     invariant every world: View {

@@ -1,4 +1,4 @@
-import ./fixtures { committee_of, forked, tally }
+import ./fixtures { committee_of, forked, tally, waiting_of }
 import ./view { Step }
 
 // Voter 0 of four equal voters, who expects a message to take at most 10 ticks.
@@ -218,7 +218,7 @@ test "votes for an unknown block wait until its whole ancestry has been fetched"
   var peer = node_knowing(forked, 3)
   reply = peer.receive(0, request) else panic("the peer has the block")
   expect node.receive(3, reply) is none
-  expect node.waiting.is_empty() and tally(node.view, precommits, 6) == 3
+  expect node.waiting == Waiting() and tally(node.view, precommits, 6) == 3
   expect node.actions_at(0) == [:finalize(Finality { block: 6, round: 1 })]
 }
 
@@ -230,12 +230,12 @@ test "a vote goes on waiting while rounds pass, and is counted in its own round"
     node.hear(round, :prevote, [6, 6])
     node.hear(round, :precommit, [6, 6])
     _ = node.actions_at(20 * round)
-    expect node.round == round + 1 and node.waiting == Set.of([early])
+    expect node.round == round + 1 and node.waiting == waiting_of([early])
   }
 
   expect node.requests() == [:catch_up(4), :fetch([7], 6)]
   node.receive(3, :blocks([Block { id: 7, parent: 6 }]))
-  expect node.waiting.is_empty() and node.view.ballots(early.poll)[3] == :single(7)
+  expect node.waiting == Waiting() and node.view.ballots(early.poll)[3] == :single(7)
 }
 
 test "a waiting vote doesn't make its voter a double voter until its block arrives" {

@@ -438,6 +438,6 @@ test "the nodes keep finalizing one path, though the liars never stop their tric
 
   expect simulation.has_everyone_passed(halfway) and simulation.is_on_one_path()
   if tricks.has(:never_written) {
-    expect simulation.cluster.nodes.all((_, node) => not node.waiting.is_empty())
+    expect simulation.cluster.nodes.all((_, node) => not node.waiting.blocks().is_empty())
   }
 }
