@@ -37,7 +37,7 @@ Build it with `stet release -o out/finality`. Here voter 2 is cut off for a whil
 It exits with 0 if all finalized blocks lie on one path, 1 if they don't, 2 for a wrong option, and 3 if output was lost. A run of 200,000 ticks takes about a second. Time grows with the square of the number of voters, and of the length of a stall: 50,000 ticks with nothing finalized take about six seconds.
 
 ## What's proved
-- **With under a third of the weight dishonest, all finalized blocks lie on one path.** This is proved of the nodes' own code, for any committee and any number of rounds, however messages are lost, repeated or reordered, and whatever the dishonest voters sign or propose. That includes votes for blocks that are written later, or never (`finalized_blocks_lie_on_one_path` in src/cluster.stet).
+- **With under a third of the weight dishonest, all finalized blocks lie on one path.** This is proved of the nodes' own code, for any committee and any number of rounds, however messages are lost, repeated or reordered, and whatever the dishonest voters sign or propose. That includes votes for blocks that are written later or never, votes from outside the committee, and blocks whose ancestry was never written (`finalized_blocks_lie_on_one_path` in src/cluster.stet).
 - An honest node never votes twice in one step. It only finalizes a block with enough precommits, and never takes one back.
 - **A voter's weight counts at most once for any block,** and a vote supports its block's ancestors.
 - **No vote is counted until its block's whole ancestry is known.** Until then it waits, whatever else the node does, and it's counted when the block arrives.
@@ -50,7 +50,7 @@ It exits with 0 if all finalized blocks lie on one path, 1 if they don't, 2 for 
 - No message can make a node panic or loop forever. This doesn't limit its memory or time: a node keeps every vote and proposal, even for a block or a round that never comes, so a dishonest voter could fill its memory. Its requests name every missing block, so they grow too, as they do under `--tactic scatter` while it's cut off. And it answers any request in full, even for the whole history.
 
 ## What's checked at run time
-There's no cryptography. In place of hashes and signatures, each delivery is checked against a record of what was really written and signed, including what honest nodes pass on. So the safety proof takes it that nobody can forge an honest vote, vote from outside the committee, give a block another parent, or send a block whose ancestry was never written.
+There's no cryptography. In place of hashes and signatures, each delivery is checked against a record of what was really written and signed, including what honest nodes pass on. So the safety proof takes it that nobody can forge a member's vote, or attach a block to the written history where it wasn't written.
 
 ## What's only tested
 **Progress is only tested.** Generated runs with partitions, loss and double voters all finalize new blocks once over two thirds of the weight is honest and in touch, even if the rest never return. They do so too while the liars keep voting for blocks that don't exist, voting in later rounds, or proposing a different block to each node. The writers in those runs are honest.

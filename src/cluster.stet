@@ -173,17 +173,24 @@ pub fn Cluster.sign(edit self, vote: Vote) {
 
 fn Cluster.is_signed(self, vote: Vote) -> Bool { @world.covers(vote) or @premature.has(vote) }
 
-// This stands in for hashes and signatures: nobody can give a block another parent, or vote in an
-// honest voter's name.
+// This stands in for hashes and signatures: nobody can vote in a member's name, or attach a block
+// to the written history where it wasn't written.
 pub fn Cluster.is_genuine(self, message: Message) -> Bool {
-  // It lets through whatever was signed, so the proof leaves no dishonest vote out.
-  claim if message is :votes(votes) {
-    result == every vote in votes { @is_signed(vote) }
+  // It lets through all else, so the proof leaves no other lie out.
+  claim result == match message {
+    :blocks(blocks) => every block in blocks {
+      if @world.tree.has(block.parent) { @world.tree.parent(block.id) == block.parent }
+    }
+    :votes(votes) => every vote in votes {
+      if vote.voter < @world.committee.weights.size { @is_signed(vote) }
+    }
+    else => true
   }
 
+  voter_count = @world.committee.voter_count()
   match message {
-    :blocks(blocks) => blocks.all(block => @world.tree.parent(block.id) == block.parent)
-    :votes(votes) => votes.all(vote => @is_signed(vote))
+    :blocks(blocks) => blocks.all(block => @world.tree.admits(block))
+    :votes(votes) => votes.all(vote => vote.voter >= voter_count or @is_signed(vote))
     :proposal(_, _) | :fetch(_, _) | :catch_up(_) => true
   }
 }

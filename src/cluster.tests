@@ -36,13 +36,24 @@ test "a double voter with over a third of the weight can finalize both" {
   expect finalized_blocks(cluster) == [1, 2] and cluster.conflict() == (0, 1)
 }
 
-test "only what was written or signed is genuine" {
+test "a forged vote or parent isn't genuine" {
   cluster = split_by_a_double_voter([34, 33, 33])
   poll = Poll { round: 1, step: :prevote }
   expect cluster.is_genuine(:blocks([Block { id: 2, parent: genesis }]))
   expect not cluster.is_genuine(:blocks([Block { id: each(2, 3), parent: 1 }]))
   expect cluster.is_genuine(:votes([Vote { poll, voter: 0, block: 1 }]))
-  expect not cluster.is_genuine(:votes([Vote { poll, voter: each(0, 3), block: 2 }]))
+  expect not cluster.is_genuine(:votes([Vote { poll, voter: 0, block: 2 }]))
+}
+
+test "outsiders' votes, and blocks that lead back to nothing, are delivered and ignored" {
+  var cluster = Cluster(committee_of([1, 1]), [], 1)
+  cluster.deliver(1, 0, :blocks([cluster.write_block(genesis)]))
+  before = cluster.nodes[0]
+
+  poll = Poll { round: 1, step: :precommit }
+  cluster.deliver(2, 0, :votes([Vote { poll, voter: 2, block: each(1, 9) }]))
+  cluster.deliver(2, 0, :blocks([Block { id: 8, parent: 7 }, Block { id: 9, parent: 8 }]))
+  expect cluster.nodes[0] == before
 }
 
 test "a vote for a block that was never written is delivered, and counts for nothing" {

@@ -70,9 +70,9 @@ pub fn Node.best_tip(self) -> BlockId { @view.tree.best_tip(@finalized()) }
 // The voters take turns to be a round's primary.
 fn Node.primary_of(self, round: Round) -> Voter { (round - 1) % @view.committee.voter_count() }
 
-// The world has counted the vote, unless it's for a block that hasn't been written.
+// The world has counted the vote, unless it's an outsider's or its block hasn't been written.
 pub spec fn accounts_for(world: View, vote: Vote) -> Bool {
-  world.covers(vote) or not world.tree.has(vote.block)
+  world.covers(vote) or not world.tree.has(vote.block) or vote.voter >= world.committee.weights.size
 }
 
 // The world has every block that the node has, and accounts for its votes, counted or waiting.
@@ -82,10 +82,10 @@ pub spec fn Node.is_within(self, world: View) -> Bool {
   }
 }
 
-// The world has every block in the message, and accounts for every vote.
+// The world accounts for every vote in the message, and no block there would contradict it.
 pub spec fn Message.is_within(self, world: View) -> Bool {
   match self {
-    :blocks(blocks) => every block in blocks { world.tree.parent(block.id) == block.parent }
+    :blocks(blocks) => every block in blocks { world.tree.admits(block) }
     :votes(votes) => every vote in votes { accounts_for(world, vote) }
     :proposal(_, _) | :fetch(_, _) | :catch_up(_) => true
   }
@@ -196,8 +196,7 @@ pub fn Node.requests(self) -> List<Message> {
 fn Node.accept_blocks(edit self, blocks: [Block]) {
   claim @is_as_far_as(old self)
   claim every world: View {
-    if old @is_within(world)
-        and every block in blocks { world.tree.parent(block.id) == block.parent } {
+    if old @is_within(world) and every block in blocks { world.tree.admits(block) } {
       @is_within(world)
     }
   }
@@ -219,8 +218,7 @@ fn Node.accept_blocks(edit self, blocks: [Block]) {
     }
 
     invariant every world: View {
-      if world.tree.includes(old @view.tree)
-          and every each in blocks { world.tree.parent(each.id) == each.parent } {
+      if world.tree.includes(old @view.tree) and every each in blocks { world.tree.admits(each) } {
         world.tree.includes(@view.tree)
       }
     }

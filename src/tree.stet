@@ -56,6 +56,11 @@ pub spec fn Tree.includes(self, part: Tree) -> Bool {
   }
 }
 
+// The block is this tree's, or else no part of this tree has its parent and could add it.
+pub fn Tree.admits(self, block: Block) -> Bool {
+  @parent(block.id) == block.parent or not @has(block.parent)
+}
+
 pub fn Tree.can_add(self, block: Block) -> Bool { not @has(block.id) and @has(block.parent) }
 
 // Adds the block if it's new and its parent is known.
