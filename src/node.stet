@@ -58,6 +58,8 @@ pub type Node {
 
 pub fn Node.new(take committee: Committee, me: Voter, max_delay: Delay) -> Node {
   require me < committee.voter_count()
+  claim every poll: Poll { not result.has_voted(poll) }
+  claim result.round_began == 0 and result.max_delay == max_delay
 
   Node { me, view: View(committee), max_delay, waiting: Waiting() }
 }
@@ -111,6 +113,8 @@ pub spec fn Node.is_as_far_as(self, other: Node) -> Bool {
     and @round == other.round
     and @stage == other.stage
     and @finality == other.finality
+    and @round_began == other.round_began
+    and @max_delay == other.max_delay
 }
 
 // Returns the reply to the sender, if there is one.
@@ -394,8 +398,10 @@ pub fn Node.act(edit self, now: Tick) -> Action? {
       and is_justified(old @view, vote)
   }
 
+  // It forgets no poll that it has voted in, and skips none.
   claim every poll: Poll {
-    if old @has_voted(poll) { @has_voted(poll) }
+    @has_voted(poll)
+      == (old @has_voted(poll) or (result is some(:vote(vote)) and vote.poll == poll))
   }
 
   // It only finalizes what the precommits back, and never takes a block back.
@@ -418,8 +424,10 @@ pub fn Node.act(edit self, now: Tick) -> Action? {
     deepest_backed(old @view, Poll { round: vote.poll.round, step: :prevote }) == vote.block
   }
 
-  // It doesn't stall.
+  // It doesn't stall, and only a new round restarts its timer.
   claim if result is none { old @has_reason_to_wait(now) }
+  claim @round_began == if result is some(:begin_round(_, _)) { now } else { old @round_began }
+  claim @max_delay == old @max_delay
 
   // It only leaves a complete round. The next primary proposes the estimate unless it has finalized
   // that block, and keeps the proposal to follow it like everyone else.
