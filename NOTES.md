@@ -3,6 +3,8 @@
 ## Open questions
 - **Whom does a double voter support?** SPEC.md only says that its weight counts at most once. As in GRANDPA, a voter that's caught voting twice in one step counts once for every block. Dropping it would let a tally shrink after a node has acted on it.
 - **How much support is enough?** More than two thirds of the total weight. Exactly two thirds isn't.
+- **How tight must an estimate be?** As in GRANDPA's paper, it takes the same weight to rule a block out as to back it. Unless the total weight is one more than a multiple of three, less would do, so an estimate can include a block that its round can no longer finalize. That's safe, and only keeps the next round on that block's branch.
+- **May a node drop a liar's votes, or refuse its requests?** SPEC.md says that votes for unknown blocks wait, so a node keeps them all, and a liar could fill its memory. A real network would need a cap on each voter's waiting votes, on how many rounds ahead a vote or proposal may be, and on the size of a reply.
 
 ## Rules that must always hold
 1. With under a third of the weight dishonest, all finalized blocks lie on one path, whatever the network does.

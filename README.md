@@ -44,7 +44,7 @@ It exits with 0 if all finalized blocks lie on one path, 1 if they don't, 2 for 
 - A node's requests always name the blocks that its votes are waiting for. One request and one reply are enough to count every such vote whose block the peer has (`one_fetch_is_enough` in src/fetching.stet). That the simulation sends the requests is only tested.
 - The search for the deepest supported block finds one whenever there is one, and no descendant of it has enough support, unless the double voters alone are enough. That's the block that a node precommits or finalizes.
 - With under a third dishonest, a node that has nothing left to do has finalized every block that it has counted enough precommits for, whichever round they're for.
-- With under a third dishonest, an estimate includes everything that its round could still finalize. It is never a block that the round has ruled out, apart from genesis.
+- With under a third dishonest, an estimate includes everything that its round could still finalize (`estimate_has_every_final_block` in src/safety.stet). It is never a block that over two thirds of the precommits oppose, apart from genesis. It may still be one that the round can't finalize.
 - A node skips no step, and only waits for its timer, or for votes that it hasn't counted yet. Only a new round restarts the timer. That those votes and their blocks will come isn't proved.
 - A primary proposes its estimate just when it hasn't finalized it, and keeps its own proposal. That nodes follow a proposal is only tested.
 - No message can make a node panic or loop forever. This doesn't limit its memory or time: a node keeps every vote and proposal, even for a block or a round that never comes, so a dishonest voter could fill its memory. Its requests name every missing block, so they grow too, as they do under `--tactic scatter` while it's cut off. And it answers any request in full, even for the whole history.

@@ -58,7 +58,7 @@ proof fn stays_built_on(whole: View, part: View, round: Round, block: BlockId) {
   }
 }
 
-proof fn stays_concluded(whole: View, part: View, round: Round, outcome: Outcome) {
+pub proof fn stays_concluded(whole: View, part: View, round: Round, outcome: Outcome) {
   require whole.includes(part), concludes(part, round, outcome)
   claim concludes(whole, round, outcome)
 

@@ -135,7 +135,7 @@ pub fn tallies(view: View, poll: Poll, blocks: [BlockId]) -> List<Int> {
 // What a complete round leaves to the next one.
 pub data Outcome {
   prevoted: BlockId,  // The deepest block that the prevotes back.
-  estimate: BlockId,  // Its deepest ancestor that the precommits could still finalize.
+  estimate: BlockId,  // Its deepest ancestor that the precommits haven't ruled out.
 }
 
 // A double voter opposes every block, for the same reason that it supports them all.
@@ -203,7 +203,7 @@ pub fn outcome_of(view: View, round: Round) -> Outcome? {
       and outcome.prevoted == prevoted_now
   }
 
-  // The estimate is no deeper than it has to be.
+  // The estimate is never a block that's ruled out.
   claim if result is some(outcome) and outcome.estimate != genesis {
     not rules_out(view, Poll { round, step: :precommit }, outcome.estimate)
   }

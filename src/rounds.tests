@@ -86,6 +86,13 @@ test "the estimate is the deepest block that could still be finalized" {
   expect outcome_after([6, 6, 6], [6, 5, 5, 1]) == Outcome { prevoted: 6, estimate: 1 }
 }
 
+test "a block stays in the estimate until over two thirds oppose it, though it can't be finalized" {
+  var view = view_of([1, 1, 1], forked)
+  count_all(edit view, prevotes, [6, 6, 6])
+  count_all(edit view, precommits, [6, 2, 2])
+  expect outcome_of(view, 1) == Outcome { prevoted: 6, estimate: 6 }
+}
+
 test "whatever part of a round is seen, its estimate includes what the whole round finalizes" (
   shape: List<u8>,
   picks: [(u8, Bool); 5],

@@ -4,9 +4,11 @@
 // voter. So once a round's precommits back a block, no view can rule that block out, every estimate
 // includes it, and every honest vote in a later round descends from it.
 import ./committee { Committee, Voter }
-import ./growth { tallies_only_grow }
+import ./growth { stays_concluded, tallies_only_grow }
 import ./node { Finality, builds_on_round, is_final, is_justified }
-import ./rounds { Outcome, concludes, deepest_backed, goes_no_further, opposes, rules_out }
+import ./rounds {
+  Outcome, concludes, deepest_backed, goes_no_further, opposes, outcome_of, rules_out,
+}
 import ./tree { BlockId }
 import ./view { Poll, Round, View, Vote }
 
@@ -39,6 +41,28 @@ pub proof fn final_blocks_line_up(world: View, dishonest: [Voter], a: Finality, 
   (earlier, later) = if a.round <= b.round { (a, b) } else { (b, a) }
   stays_locked(world, dishonest, earlier, later.round)
   precommitted_was_prevoted(world, dishonest, later.round, later.block)
+}
+
+// However little of the world a node had seen, its estimate for a round includes every block that
+// this round or an earlier one ever finalizes.
+pub proof fn estimate_has_every_final_block(
+  world: View,
+  dishonest: [Voter],
+  view: View,
+  round: Round,
+  finality: Finality,
+) {
+  require is_under_a_third(world.committee, dishonest), is_lawful(world, dishonest)
+  require world.includes(view), is_final(world, finality), finality.round <= round
+  claim if outcome_of(view, round) is some(outcome) {
+    world.tree.descends(outcome.estimate, finality.block)
+  }
+
+  if outcome_of(view, round) is some(outcome) {
+    stays_concluded(world, view, round, outcome)
+    stays_locked(world, dishonest, finality, round)
+    estimate_includes_locked(world, round, finality.block, outcome)
+  }
 }
 
 // In any part of the world, the search for the deepest block ends on one that descends from all the
