@@ -13,7 +13,7 @@
 4. A vote supports its block and all of that block's ancestors, and the deepest block with enough support is the one that's chosen.
 5. A node only finalizes a block with enough precommits, and never takes one back.
 6. An honest node never votes twice in one step of a round.
-7. Once over two thirds of the weight is honest and in touch, new blocks are finalized again.
+7. Once over two thirds of the weight is honest and in touch, new blocks are finalized again, provided that the writers' branches only compete briefly.
 
 ## Other rules
 - The committee is fixed for a run. A node keeps every round's votes in memory, and never restarts.

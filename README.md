@@ -53,7 +53,7 @@ It exits with 0 if all finalized blocks lie on one path, 1 if they don't, 2 for 
 There's no cryptography. In place of hashes and signatures, each delivery is checked against a record of what was really written and signed, including what honest nodes pass on. So the safety proof takes it that nobody can forge a member's vote, or attach a block to the written history where it wasn't written.
 
 ## What's only tested
-**Progress is only tested.** Generated runs with partitions, loss and double voters all finalize new blocks once over two thirds of the weight is honest and in touch, even if the rest never return. They do so too while the liars keep voting for blocks that don't exist, voting in later rounds, or proposing a different block to each node. The writers in those runs are honest.
+**Progress is only tested.** Generated runs with partitions, loss and double voters all finalize new blocks once over two thirds of the weight is honest and in touch, even if the rest never return. They do so too while the liars keep voting for blocks that don't exist, voting in later rounds, or proposing a different block to each node. The writers in those runs are honest. A writer who keeps showing the nodes different longest branches can hold finality up for as long as it likes, and a test shows that it resumes once the writer stops.
 
 These are only tested as well:
 - that a node doesn't vote too early, chooses the longest branch, takes its turn as primary, and catches up

@@ -130,3 +130,28 @@ test "a primary that proposes different blocks to different nodes only wastes it
   cluster.deliver(1, 0, :proposal(3, 5))
   expect cluster.settle(100) == [6, 6, 6] and finalized_blocks(cluster) == [6, 6, 6]
 }
+
+test "a writer who keeps the nodes on different branches holds finality up until it stops" {
+  var cluster = Cluster(committee_of([1, 1, 1, 1]), [], 10)
+  var blocks = List<Block>(), tips = [genesis, genesis]
+
+  // Each round, the writer lengthens two branches, and shows each new block to half of the nodes.
+  for round in 1..=12 {
+    news = [cluster.write_block(tips[0]), cluster.write_block(tips[1])]
+    tips = [news[0].id, news[1].id]
+    for voter in 0..4 {
+      cluster.deliver(0, voter, :blocks(blocks + [news[voter % 2]]))
+    }
+
+    expect cluster.settle(40 * round - 20) == [tips[0], tips[1], tips[0], tips[1]]
+
+    // Every message gets through, and every node is honest.
+    blocks.extend(news)
+    cluster.tell_everyone(0, :blocks(blocks))
+    _ = cluster.settle(40 * round)
+    expect cluster.latest_round() == round and finalized_blocks(cluster) == [genesis; 4]
+  }
+
+  _ = cluster.settle(500)
+  expect finalized_blocks(cluster) == [tips[0]; 4]
+}
