@@ -34,7 +34,7 @@ Build it with `stet release -o out/finality`. Here voter 2 is cut off for a whil
     out/finality --double-voters 4-6 --partition 0-100:0-1/2-3    # over a third lie, and the history splits
     out/finality --help
 
-It exits with 0 if all finalized blocks lie on one path, 1 if they don't, 2 for a wrong option, and 3 if output was lost. A run of 200,000 ticks takes about a second. Time grows with the square of the number of voters, and of the length of a stall: 50,000 ticks with nothing finalized take about six seconds.
+It exits with 0 if all finalized blocks lie on one path, 1 if they don't, 2 for a wrong option, and 3 if output was lost. A closed pipe ends it quietly with 141. A run of 200,000 ticks takes about a second. Time grows with the square of the length of any node's stall: 50,000 ticks with nothing finalized take about six seconds. Time and memory both grow with the square of the number of voters, and nothing caps that: 800 take about 230 MB, and 100,000 run out of memory.
 
 ## What's proved
 - **With under a third of the weight dishonest, all finalized blocks lie on one path.** This is proved of the nodes' own code, for any committee and any number of rounds, however messages are lost, repeated or reordered, and whatever the dishonest voters sign or propose. That includes votes for blocks that are written later or never, votes from outside the committee, and blocks whose ancestry was never written (`finalized_blocks_lie_on_one_path` in src/cluster.stet).
