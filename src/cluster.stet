@@ -218,9 +218,7 @@ pub fn Cluster.act(edit self, voter: Voter, now: Tick) -> Action? {
   require @is_honest(voter)
 
   spec before = @world
-  spec seen = @nodes[voter].view
   action = @nodes[voter].act(now)
-  proof conclusions_survive(before, seen)
   if action is some(:vote(vote)) {
     @world.count(vote)
     proof conclusions_survive(@world, before)

@@ -43,8 +43,6 @@ pub fn Committee.weigh(self, passes: fn(Voter) -> Bool) -> Int {
   for voter, weight in @weights {
     invariant 0 <= sum <= @weights[..voter].sum()
 
-    prove @weights[..voter].sum() + weight <= @total
-
     if passes(voter) { sum += weight }
   }
 

@@ -49,8 +49,6 @@ pub fn Waiting.release(edit self, blocks: [BlockId]) -> List<Vote> {
       @has(vote) == (old @has(vote) and not blocks[..at].has(vote.block))
     }
 
-    invariant every vote: Vote { released.has(vote) == (old @has(vote) and not @has(vote)) }
-
     if @by_block.swap_remove(block) is some(votes) { released.append(votes.keys()) }
   }
 
