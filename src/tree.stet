@@ -56,7 +56,7 @@ pub spec fn Tree.includes(self, part: Tree) -> Bool {
   }
 }
 
-// The block is this tree's, or else no part of this tree has its parent and could add it.
+// The block doesn't contradict this tree: it's already here, or it has no parent here to join.
 pub fn Tree.admits(self, block: Block) -> Bool {
   @parent(block.id) == block.parent or not @has(block.parent)
 }
