@@ -1,10 +1,7 @@
 # Notes
 
 ## Open questions
-- **Whom does a double voter support?** SPEC.md only says that its weight counts at most once. As in GRANDPA, a voter that's caught voting twice in one step counts once for every block. Dropping it would let a tally shrink after a node has acted on it.
-- **How much support is enough?** More than two thirds of the total weight. Exactly two thirds isn't.
-- **How tight must an estimate be?** As in GRANDPA's paper, it takes the same weight to rule a block out as to back it. Unless the total weight is one more than a multiple of three, less would do, so an estimate can include a block that its round can no longer finalize. That's safe, and only keeps the next round on that block's branch.
-- **May a node drop a liar's votes, or refuse its requests?** SPEC.md says that votes for unknown blocks wait, so a node keeps them all, and a liar could fill its memory. A real network would need a cap on each voter's waiting votes, on how many rounds ahead a vote or proposal may be, and on the size of a reply.
+None.
 
 ## Rules that must always hold
 1. With under a third of the weight dishonest, all finalized blocks lie on one path, whatever the network does.
@@ -14,9 +11,16 @@
 5. A node only finalizes a block with enough precommits, and never takes one back.
 6. An honest node never votes twice in one step of a round.
 7. Once over two thirds of the weight is honest and in touch, new blocks are finalized again, provided that the writers' branches only compete briefly.
+8. A node that was cut off for any number of rounds votes again once it's back in touch, so the others can rely on its weight.
+9. An honest prevote always names the tip of the longest branch that the node may vote on. That's any branch with the last round's estimate, or with the primary's proposal if the node follows it.
+10. A run with more than 1000 voters is refused before it starts, whether they're given by `--voters` or by `--weights`.
 
 ## Other rules
-- The committee is fixed for a run. A node keeps every round's votes in memory, and never restarts.
+- Enough support is strictly more than two thirds of the total weight.
+- A voter that's caught voting twice in one step counts once for every block. Dropping it would let a tally shrink after a node has acted on it.
+- It takes the same weight to rule a block out as to back it, so an estimate may include a block that its round can no longer finalize.
+- A node keeps every member's votes and answers every request, with no cap.
+- The committee is fixed for a run, and a node never restarts.
 - A node prevotes two `--delay`s after its round begins. It precommits after four, or as soon as the prevotes can't go deeper, but never for a branch that leaves out the last estimate. It doesn't wait in a round that's already complete.
 - A round is complete when over two thirds of the weight has precommitted without going past the deepest prevoted block. GRANDPA's paper rules out each child of that block separately, which can be a little sooner.
 - A node finalizes by the precommits of any round, even one that it left long ago or hasn't reached.
@@ -28,4 +32,4 @@
 - A partition drops a message between two of its groups if it leaves or arrives from tick FROM up to, but not including, TO. A voter in no group can reach everyone, which is how a double voter works both sides. Partitions may overlap.
 - Double voters see each honest vote as it's cast, and answer just that voter: with the same block (`echo`), with a random one that's no older than that voter's finalized block (`scatter`), or not at all (`silent`). They write no blocks, propose nothing and answer no requests.
 - A run may have a third or more of the weight dishonest, to show what goes wrong, but one voter has to be honest.
-- Counts of voters and ticks have to fit in 32 bits, and the total weight in 63.
+- Counts of ticks have to fit in 32 bits, and the total weight in 63.
