@@ -41,6 +41,34 @@ test "a mistake in the options gives exit code 2, and says what's wrong" with sc
   })
 }
 
+const too_many_voters = "finality: a run can have at most 1000 voters (see --help)\n"
+
+fn equal_weights(count: Size) -> Text { "--weights 1{",1".repeat(count - 1)}" }
+
+test "over 1000 voters are refused, however they're given" with scenarios {
+  voters = each("--voters 1001", equal_weights(1001))
+  with_tool(() => {
+    expect run_command("{voters} --ticks 0")
+      == CommandResult { exit_code: 2, stderr: too_many_voters }
+  })
+}
+
+test "exactly 1000 voters run" with scenarios {
+  voters = each("--voters 1000", equal_weights(1000))
+  with_tool(() => {
+    result = run_command("{voters} --ticks 0")
+    expect result.exit_code == 0 and result.stdout.starts_with("With 1,000 voters,")
+  })
+}
+
+test "the limit is on the number of voters, and not on their weights" with scenarios {
+  with_tool(() => {
+    result = run_command("--weights 5000,3000,1001 --ticks 0")
+    expect result.exit_code == 0
+      and result.stdout.starts_with("With 3 voters, a block needs a weight of 6001 out of 9001.\n")
+  })
+}
+
 test "extreme numbers overflow nothing" with scenarios {
   arguments = each(
     "--weights 9223372036854775806,1",
