@@ -41,6 +41,9 @@ pub type Simulation {
 pub fn run(scenario: Scenario) -> Simulation {
   require any voter in 0..scenario.committee.voter_count() { not scenario.double_voters.has(voter) }
 
+  // Memory grows with the square of this number.
+  proved require scenario.committee.voter_count() <= 1000
+
   var simulation = Simulation {
     scenario,
     cluster: Cluster(scenario.committee, scenario.double_voters, scenario.conditions.max_delay),
