@@ -34,7 +34,9 @@ Build it with `stet release -o out/finality`. Here voter 2 is cut off for a whil
     out/finality --double-voters 4-6 --partition 0-100:0-1/2-3    # over a third lie, and the history splits
     out/finality --help
 
-It exits with 0 if all finalized blocks lie on one path, 1 if they don't, 2 for a wrong option, and 3 if output was lost. A closed pipe ends it quietly with 141. A run of 200,000 ticks takes about a second. Time grows with the square of the length of any node's stall: 50,000 ticks with nothing finalized take about six seconds. Time and memory both grow with the square of the number of voters, and nothing caps that: 800 take about 230 MB, and 100,000 run out of memory.
+It exits with 0 if all finalized blocks lie on one path, 1 if they don't, 2 for a wrong option, and 3 if output was lost. A closed pipe ends it quietly with 141. A run of 200,000 ticks takes about a second. Time grows with the square of the length of any node's stall: 50,000 ticks with nothing finalized take about six seconds.
+
+A run may have at most 1000 voters, whether they're given by `--voters` or by `--weights`, and more is a wrong option. Time and memory both grow with the square of the number of voters. Memory also grows with the length of a run, and `--ticks` has no cap for that: 1000 voters take about 370 MB for 100 ticks, and 700 MB for 300.
 
 ## What's proved
 - **With under a third of the weight dishonest, all finalized blocks lie on one path.** This is proved of the nodes' own code, for any committee and any number of rounds, however messages are lost, repeated or reordered, and whatever the dishonest voters sign or propose. That includes votes for blocks that are written later or never, votes from outside the committee, and blocks whose ancestry was never written (`finalized_blocks_lie_on_one_path` in src/cluster.stet).
@@ -47,6 +49,7 @@ It exits with 0 if all finalized blocks lie on one path, 1 if they don't, 2 for 
 - With under a third dishonest, an estimate includes everything that its round could still finalize (`estimate_has_every_final_block` in src/safety.stet). It is never a block that over two thirds of the precommits oppose, apart from genesis. It may still be one that the round can't finalize.
 - A node skips no step, and only waits for its timer, or for votes that it hasn't counted yet. Only a new round restarts the timer. That those votes and their blocks will come isn't proved.
 - A primary proposes its estimate just when it hasn't finalized it, and keeps its own proposal. That nodes follow a proposal is only tested.
+- No run starts with more than 1000 voters. That 1000 are accepted, and how more are refused, is only tested.
 - No message can make a node panic or loop forever. This doesn't limit its memory or time: a node keeps every vote and proposal, even for a block or a round that never comes, so a dishonest voter could fill its memory. Its requests name every missing block, so they grow too, as they do under `--tactic scatter` while it's cut off. And it answers any request in full, even for the whole history.
 
 ## What's checked at run time

@@ -46,7 +46,15 @@ const too_many_voters = "finality: a run can have at most 1000 voters (see --hel
 fn equal_weights(count: Size) -> Text { "--weights 1{",1".repeat(count - 1)}" }
 
 test "over 1000 voters are refused, however they're given" with scenarios {
-  voters = each("--voters 1001", equal_weights(1001))
+  voters = each(
+    "--voters 1001",
+    "--voters 10000",
+    "--voters 4294967295",
+    "--voters 4294967296",
+    "--voters 99999999999999999999",
+    equal_weights(1001),
+  )
+
   with_tool(() => {
     expect run_command("{voters} --ticks 0")
       == CommandResult { exit_code: 2, stderr: too_many_voters }
@@ -58,6 +66,14 @@ test "exactly 1000 voters run" with scenarios {
   with_tool(() => {
     result = run_command("{voters} --ticks 0")
     expect result.exit_code == 0 and result.stdout.starts_with("With 1,000 voters,")
+  })
+}
+
+test "--help gives the limit for both options" with scenarios {
+  option = each("--voters", "--weights")
+  with_tool(() => {
+    lines = run_command("--help").stdout.lines()
+    expect lines.any(line => line.words().first() == option and line.contains("1000"))
   })
 }
 

@@ -7,14 +7,13 @@ import ./simulation { Scenario, Tactic }
 import ./view { Round }
 
 const default_voter_count = 7
-
-type VoterCount = u32 where it >= 1
+const max_voter_count = 1000
 
 // Simulates voters who finalize a forked history, and draws the result. Voters are numbered from 0,
 // and a LIST of them is written as in 0,2,4-6.
 pub data Options {
-  voters: VoterCount?,        // seven voters of weight 1 take part, or else this many
-  weights: Text?,             // or give each voter's weight, as in 3,2,2,1
+  voters: Text?,              // seven voters of weight 1 take part, or else this many (1 to 1000)
+  weights: Text?,             // or give each voter's weight, as in 3,2,2,1 (at most 1000 voters)
   ticks: u32 = 100,           // how long to run
   seed: Int = 1,              // the same seed gives the same run
   delay: Delay = 5,           // the most ticks that a message takes
@@ -28,6 +27,7 @@ pub data Options {
 }
 
 pub Options is cli.Cli {
+  voters as "--voters N"
   weights as "--weights W,W,..."
   loss as "--loss PERCENT"
   forks as "--forks PERCENT"
@@ -38,6 +38,9 @@ pub Options is cli.Cli {
 
 pub table Mistake  | message: LogLine {
   two_committees   | "give either --voters or --weights"
+  bad_count        | "--voters has to be an integer"
+  no_voters        | "--voters must be at least 1"
+  too_many_voters  | "a run can have at most {max_voter_count} voters"
   bad_weights      | "--weights takes whole numbers from 1 up, as in 3,2,2,1"
   too_heavy        | "the weights have to add up to less than 2^63"
   bad_list         | "a list of voters is written as in 0,2,4-6"
@@ -49,6 +52,8 @@ pub table Mistake  | message: LogLine {
 }
 
 pub fn Options.scenario(self) -> Scenario {
+  claim if succeeds { result.committee.voter_count() <= max_voter_count }
+
   committee = @committee()
   count = committee.voter_count()
   double_voters = if @double_voters is some(list) {
@@ -77,10 +82,27 @@ fn Options.committee(self) -> Committee {
   weights: List<Weight> = if @weights is some(list) {
     list.split(',').map(word => parse_weight(word) else fail Mistake.bad_weights)
   } else {
-    List.filled(@voters else default_voter_count, 1)
+    count = if @voters is some(text) { parse_voter_count(text) } else { default_voter_count }
+    List.filled(count, 1)
   }
 
+  if weights.size > max_voter_count { fail Mistake.too_many_voters }
   Committee.of(weights) else fail Mistake.too_heavy
+}
+
+// This isn't left to cli, which wouldn't give the limit for a number that overflows.
+fn parse_voter_count(text: Str) -> Size {
+  // The count is refused before any memory is spent on it.
+  claim if succeeds { result <= max_voter_count }
+
+  count = text.parse_int() catch e {
+    if e is :malformed { fail Mistake.bad_count }
+    fail if text.starts_with("-") { Mistake.no_voters } else { Mistake.too_many_voters }
+  }
+
+  if count < 1 { fail Mistake.no_voters }
+  if count > max_voter_count { fail Mistake.too_many_voters }
+  count
 }
 
 fn parse_weight(text: Str) -> Weight? { Weight.of(try text.parse_digits(10)) }

@@ -1,5 +1,12 @@
 import ./fixtures { committee_of }
 
+test "a count of voters is from 1 to 1000" {
+  expect parse_voter_count("1") == 1 and parse_voter_count("1000") == 1000
+  expect parse_voter_count(each("+7", "007")) == 7
+  expect parse_voter_count(each("", "seven", "1.5", "99999999999999999999x")) fails :bad_count
+  expect parse_voter_count(each("0", "-1", "-99999999999999999999")) fails :no_voters
+}
+
 test "a list of voters has single voters and ranges" {
   expect parse_voters("0,2,4-6,5", 7) == Set.of([0, 2, 4, 5, 6])
   expect parse_voters(each("", "1,", "-1", "3-2", "1-2-3", "a"), 7) fails :bad_list

@@ -28,6 +28,11 @@ expect_agreement_past 49950
 expect_exit 0 --voters 200 --ticks 400 --forks 0 --double-voters 0-65 --tactic scatter --loss 10
 expect_agreement_past 50
 
+# The most voters that a run may have.
+expect_exit 0 --voters 1000 --ticks 40 --forks 0
+expect_agreement_past 0
+expect_exit 2 --voters 10000
+
 # An even split stalls for thousands of blocks, and a minority misses a thousand rounds.
 expect_exit 0 --ticks 20300 --forks 0 --partition 0-20000:0-2/3-6
 expect_agreement_past 5000
