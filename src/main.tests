@@ -135,6 +135,44 @@ test "the whole report of a conflict" with scenarios {
   })
 }
 
+test "a voter that missed 70 rounds stands in for one that leaves" with scenarios {
+  partitions = "--partition 0-290:0-2/3 --partition 350-700:0/1-3"
+  with_tool(() => {
+    result =
+      run_command("--voters 4 --delay 1 --forks 0 --block-interval 100 {partitions} --ticks 650")
+    expect result.exit_code == 0 and result.stdout == """
+      With 4 voters, a block needs a weight of 3 out of 4.
+      Partition from tick 0 to 290: 0,1,2 / 3
+      Partition from tick 350 to 700: 0 / 1,2,3
+
+      block  round  prevotes        precommits
+      ● #0
+      ● #1      26  ██████████ 4 ✓  ██████████ 4 ✓  ← 1 block finalized at tick 104
+      ● #2      51  ██████████ 4 ✓  ██████████ 4 ✓  ← 1 block finalized at tick 204
+      ● #3      76  ██████████ 4 ✓  ██████████ 4 ✓  ← 1 block finalized at tick 304
+      ● #4     101  ███████··· 3 ✓  ███████··· 3 ✓  ← 1 block finalized at tick 404
+      ● #5     126  ███████··· 3 ✓  ███████··· 3 ✓  ← 1 block finalized at tick 504
+      ● #6     151  ███████··· 3 ✓  ███████··· 3 ✓  ← 1 block finalized at tick 604
+
+      ● finalized  ○ not finalized  ✓ enough weight
+      A tally counts every vote that was cast, even one that no node has received.
+      A double vote counts once, for every block.
+
+      voter  weight
+          0       1  finalized #3, and is in round 88
+          1       1  finalized #6, and is in round 163
+          2       1  finalized #6, and is in round 163
+          3       1  finalized #6, and is in round 163
+
+      Blocks: 6 written, 6 finalized.
+      Messages: 7533 sent, 2047 lost.
+      Dishonest weight: 0 of 4, which is under a third.
+      All finalized blocks lie on one path.
+
+      """
+  })
+}
+
 const readme_example =
   "--voters 4 --double-voters 3 --partition 15-40:0,1/2 --ticks 55 --block-interval 6 --seed 3"
 

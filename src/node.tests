@@ -278,6 +278,21 @@ test "a node that missed everything catches up from one peer" {
   expect node.round == 4 and node.finalized() == 6
 }
 
+test "a node votes in every round that it missed, without waiting, however many there were" {
+  missed = each(1, 51, 2000)
+  var peer = node_knowing(forked, 3), node = node_knowing([])
+  for round in 1..=missed {
+    for voter in [1, 2, 3] {
+      peer.receive(voter, :votes(Step.all.map(step => vote_of(voter, round, step, 6))))
+    }
+  }
+
+  _ = peer.actions_at(0)
+  node.ask(edit peer)
+  expect node.actions_at(0).count(action => action is :vote(_)) == 2 * missed
+  expect node.actions_at(20) == [:vote(vote_of(0, missed + 1, :prevote, 6))]
+}
+
 test "asking a peer uncovers a double vote" {
   var peer = node_knowing(forked, 3), node = node_knowing(forked)
   peer.receive(1, :votes([vote_of(1, 1, :prevote, 5)]))

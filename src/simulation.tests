@@ -62,6 +62,35 @@ test "a supermajority carries on alone, and the rest catch up later" {
   expect healed.cluster.conflict() is none and healed.has_everyone_passed(apart.newest_block)
 }
 
+type Absence = Int where 1 <= it <= 1500
+
+// A node finalizes by the others' precommits even if it's stuck, so this makes them need its vote.
+test "after any absence, a node votes again, and the others can rely on its weight" (
+  absence: Absence,
+  pick: u8,
+  is_lossy: Bool,
+  seed: Int,
+) {
+  set_time_limit(120s)
+  voters: List<Voter> = List.filled_by(4, at => (at + pick) % 4)
+  returns_at = 20 + absence
+  var scenario = Scenario { ..calm([1; 4], returns_at + 200, seed), block_interval: 20 }
+
+  // The first voter comes back just as the last one leaves for good.
+  scenario.conditions = Conditions {
+    max_delay: 1,
+    loss: if is_lossy { 20 } else { 0 },
+    partitions: [
+      split(20, returns_at, voters[..1], voters[1..]),
+      split(returns_at, Int.max_value(), voters[..3], voters[3..]),
+    ],
+  }
+
+  after = run(scenario).cluster
+  newest = newest_block_at(scenario, returns_at)
+  expect voters[..3].all(voter => after.nodes[voter].finalized() > newest)
+}
+
 test "nothing is finalized if every message is lost" {
   var scenario = calm([1, 1, 1, 1], 100)
   scenario.conditions.loss = 100

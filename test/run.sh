@@ -39,6 +39,11 @@ expect_agreement_past 5000
 expect_exit 0 --ticks 20300 --forks 0 --partition 0-20000:0-4/5-6
 expect_agreement_past 5000
 
+# Voter 3 misses 25,000 rounds. Then voter 0 leaves, so block 101 needs voter 3's votes.
+expect_exit 0 --voters 4 --delay 1 --forks 0 --block-interval 1000 --ticks 101100 \
+  --partition 0-100000:0-2/3 --partition 100010-200000:0/1-3
+grep -qF '3       1  finalized #101, and is in round 25276' out
+
 expect_exit 1 --ticks 20000 --double-voters 4-6 --partition 0-20000:0-1/2-3
 grep -q '^CONFLICT' out
 
