@@ -1,7 +1,22 @@
-// Why a waiting vote gets its block from any peer that has it. The program calls nothing here.
+// Why a node gets the votes and blocks that it missed from any peer that has them. The program
+// calls nothing here.
 import ./node { Node, has_taken_in }
 import ./tree { Block, BlockId, Tree }
 import ./view { Vote }
+
+// The asker's request and the peer's reply both arrive. However far behind the asker is, it then
+// holds every vote that the peer has counted, from the round before its own up to the peer's.
+pub fn one_catch_up_is_enough(edit asker: Node, edit peer: Node) {
+  proved require asker.view.committee == peer.view.committee
+  claim every vote: Vote {
+    if asker.round - 1 <= vote.poll.round <= peer.round and (old peer).view.has_counted(vote) {
+      asker.holds(vote)
+    }
+  }
+
+  request = asker.requests().first() else return
+  if peer.receive(asker.me, request) is some(answer) { asker.receive(peer.me, answer) }
+}
 
 // The asker's request and the peer's reply both arrive. That's enough to count every waiting vote
 // whose block the peer has, however much of its ancestry was missing.

@@ -151,6 +151,14 @@ pub fn Node.receive(edit self, sender: Voter, message: Message) -> ignorable Mes
       or (result is none and old @view.tree.is_ancestry([], wanted, known))
   }
 
+  // It sends a node that's behind every vote that it may need, however many rounds that takes.
+  claim if message is :catch_up(round) {
+    every vote: Vote {
+      (result is some(:votes(votes)) and votes.has(vote))
+        == (round - 1 <= vote.poll.round <= @round and old @view.has_counted(vote))
+    }
+  }
+
   match message {
     :blocks(blocks) => {
       @accept_blocks(blocks)
@@ -181,6 +189,9 @@ pub fn Node.receive(edit self, sender: Voter, message: Message) -> ignorable Mes
 pub fn Node.requests(self) -> List<Message> {
   claim never panics
   claim terminates
+
+  // It always asks to catch up from its own round, whatever it has finalized.
+  claim result.first() == :catch_up(@round)
 
   // It keeps asking for the block of every vote that's waiting.
   claim every vote: Vote {
@@ -370,12 +381,16 @@ pub spec fn Node.can_finalize(self) -> Bool {
 
 // What a node may be waiting for: its timer, or votes that it hasn't seen yet.
 pub spec fn Node.has_reason_to_wait(self, now: Tick) -> Bool {
-  elapsed = now - @round_began
   match @stage {
-    :prevoting => elapsed < 2 * @max_delay or @last_outcome() is none
-    :precommitting => elapsed < 4 * @max_delay or not @has_block_to_precommit()
+    :prevoting => @is_timer_running(now, 2) or @last_outcome() is none
+    :precommitting => @is_timer_running(now, 4) or not @has_block_to_precommit()
     :finishing => outcome_of(@view, @round) is none
   }
+}
+
+// A complete round has no timer. Otherwise a node that's behind might never gain on the others.
+spec fn Node.is_timer_running(self, now: Tick, delays: Int) -> Bool {
+  now - @round_began < delays * @max_delay and outcome_of(@view, @round) is none
 }
 
 spec fn Node.has_block_to_precommit(self) -> Bool {
@@ -547,7 +562,7 @@ fn Node.due_prevote(self, now: Tick) -> Vote? {
       and vote.poll == Poll { round: @round, step: :prevote }
       and is_justified(@view, vote)
   } else {
-    now - @round_began < 2 * @max_delay or @last_outcome() is none
+    @is_timer_running(now, 2) or @last_outcome() is none
   }
 
   if not @has_waited(now, 2) { return none }
@@ -572,7 +587,7 @@ fn Node.due_precommit(self, now: Tick) -> Vote? {
       and is_justified(@view, vote)
       and deepest_backed(@view, Poll { round: @round, step: :prevote }) == vote.block
   } else {
-    now - @round_began < 4 * @max_delay or not @has_block_to_precommit()
+    @is_timer_running(now, 4) or not @has_block_to_precommit()
   }
 
   prevotes = Poll { round: @round, step: :prevote }

@@ -94,11 +94,36 @@ pub fn View.ballots(self, poll: Poll) -> List<Ballot> {
   @polls.get(poll) else List.filled(@committee.voter_count(), Ballot.absent)
 }
 
+// The vote is its voter's only one in the poll, or else one half of a double vote.
+pub spec fn View.has_counted(self, vote: Vote) -> Bool {
+  match @ballot(vote.poll, vote.voter) {
+    :absent => false
+    :single(only) => vote.block == only
+    :double(first, second) => vote.block == first or vote.block == second
+  }
+}
+
 pub fn View.votes_in(self, round: Round) -> List<Vote> {
+  claim every vote: Vote {
+    result.has(vote) == (vote.poll.round == round and @has_counted(vote))
+  }
+
   var votes = List<Vote>()
-  for step in Step.all {
+  for at, step in Step.all {
+    invariant every vote: Vote {
+      votes.has(vote)
+        == (vote.poll.round == round and @has_counted(vote) and Int(vote.poll.step) < at)
+    }
+
     poll = Poll { round, step }
+    spec earlier = votes
     for voter, ballot in @ballots(poll) {
+      invariant every vote: Vote {
+        votes.has(vote)
+          == (earlier.has(vote)
+            or (vote.poll == poll and @has_counted(vote) and vote.voter < voter))
+      }
+
       for block in ballot.blocks() { votes.push(Vote { poll, voter, block }) }
     }
   }
