@@ -173,6 +173,32 @@ test "a voter that missed 70 rounds stands in for one that leaves" with scenario
   })
 }
 
+test "the first block is finalized in round 40 if that's when it's written" with scenarios {
+  with_tool(() => {
+    result = run_command("--voters 1 --delay 1 --forks 0 --block-interval 80 --ticks 80")
+    expect result.exit_code == 0 and result.stdout == """
+      With 1 voter, a block needs a weight of 1 out of 1.
+
+      block  round  prevotes        precommits
+      ● #0
+      ● #1      40  ██████████ 1 ✓  ██████████ 1 ✓  ← 1 block finalized at tick 80
+
+      ● finalized  ○ not finalized  ✓ enough weight
+      A tally counts every vote that was cast, even one that no node has received.
+      A double vote counts once, for every block.
+
+      voter  weight
+          0       1  finalized #1, and is in round 41
+
+      Blocks: 1 written, 1 finalized.
+      Messages: 0 sent, 0 lost.
+      Dishonest weight: 0 of 1, which is under a third.
+      All finalized blocks lie on one path.
+
+      """
+  })
+}
+
 const readme_example =
   "--voters 4 --double-voters 3 --partition 15-40:0,1/2 --ticks 55 --block-interval 6 --seed 3"
 

@@ -84,6 +84,24 @@ test "the next prevote stays on a branch that might have been finalized" {
   expect node.actions_at(50) == [:vote(vote_of(node.me, 2, :prevote, 5))]
 }
 
+test "in every round, the prevote is for the tip of the longest branch" {
+  var node = node_knowing([]), tip = genesis
+  for round in 1..=500 {
+    // The last round's block gains a short branch, and then a longer one.
+    id = 3 * round
+    node.receive(1, :blocks([
+      Block { id: id - 2, parent: tip },
+      Block { id: id - 1, parent: tip },
+      Block { id, parent: id - 1 },
+    ]))
+    tip = id
+    expect node.actions_at(20 * round) == [:vote(vote_of(0, round, :prevote, tip))]
+
+    for step in Step.all { node.hear(round, step, [tip; 3]) }
+    _ = node.actions_at(20 * round)
+  }
+}
+
 test "a late precommit that rules a branch out frees the next prevote" {
   var node = node_in_round_two()
   node.hear(1, :precommit, [1, 1, 1])
