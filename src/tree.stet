@@ -16,6 +16,7 @@ pub type Tree {
   claim every parent, ids in @children {
     every id in ids { @parents.get(id) == parent }
   }
+  claim every id, parent in @parents { @children.get(parent) is some(ids) and ids.has(id) }
 
 pub fn Tree.new() -> Tree {
   claim every id: BlockId { result.parent(id) is none }
@@ -34,6 +35,9 @@ pub fn Tree.has(self, id: BlockId) -> Bool { id == genesis or @parents.has(id) }
 
 pub fn Tree.children_of(self, id: BlockId) -> [BlockId] {
   claim every child in result { @parent(child) == id }
+  claim every child: BlockId {
+    if @parent(child) == id { result.has(child) }
+  }
 
   @children.get(id) else []
 }
@@ -96,22 +100,71 @@ pub fn Tree.is_descendant(self, id: BlockId, ancestor: BlockId) -> Bool {
   @rewind(id, ancestor) == ancestor
 }
 
+// How many ancestors the block has, which is the length of the branch that it ends.
+pub spec fn Tree.depth(self, id: BlockId) -> Int {
+  decreases id
+
+  if @parent(id) is some(parent) { @depth(parent) + 1 } else { 0 }
+}
+
+// The branch to `tip` is longer than the one to `other`, or else as long and written no later.
+pub spec fn Tree.is_as_good_as(self, tip: BlockId, other: BlockId) -> Bool {
+  @depth(tip) > @depth(other) or (@depth(tip) == @depth(other) and tip <= other)
+}
+
 // The tip of the longest branch through `base`. Of several, it's the one that was written first.
 pub fn Tree.best_tip(self, base: BlockId) -> BlockId {
   claim @descends(result, base)
   claim if @has(base) { @has(result) }
+  claim every id: BlockId {
+    if @descends(id, base) { @is_as_good_as(result, id) }
+  }
 
   var level: List<BlockId> = [base], tip = base
+  spec var depth = @depth(base)
+  prove every id: BlockId {
+    if @descends(id, base) and id != base { @depth(id) > depth }
+  } by {
+    @descendants_are_deeper(id, base)
+  }
+
   while level.min() is some(oldest) {
     decreases if level.min() is some(least) { Int.max_value() - least + 1 } else { 0 }
     invariant @descends(tip, base) and (@has(tip) or not @has(base))
     invariant every id in level { @descends(id, base) and (@has(id) or not @has(base)) }
+    invariant depth >= @depth(base) and every id: BlockId {
+      level.has(id) == (@descends(id, base) and @depth(id) == depth)
+    }
+
+    invariant every id: BlockId {
+      if @descends(id, base) and @depth(id) < depth { @is_as_good_as(tip, id) }
+    }
 
     tip = oldest
     level = level.flat_map(id => @children_of(id))
+    spec depth += 1
+  }
+
+  prove every id: BlockId {
+    if @descends(id, base) { @depth(id) < depth }
+  } by {
+    @no_branch_skips_a_depth(id, base, depth)
   }
 
   tip
+}
+
+proof fn Tree.descendants_are_deeper(self, id: BlockId, base: BlockId) {
+  claim if @descends(id, base) and id != base { @depth(id) > @depth(base) }
+}
+
+proof fn Tree.no_branch_skips_a_depth(self, id: BlockId, base: BlockId, depth: Int) {
+  require depth >= @depth(base)
+  require every each: BlockId { not (@descends(each, base) and @depth(each) == depth) }
+  decreases id
+  claim if @descends(id, base) { @depth(id) < depth }
+
+  if @parent(id) is some(parent) { @no_branch_skips_a_depth(parent, base, depth) }
 }
 
 // The block is among these, or else on the path to `known`.
