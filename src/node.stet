@@ -145,6 +145,15 @@ pub fn Node.receive(edit self, sender: Voter, message: Message) -> ignorable Mes
 
   claim if message is :blocks(blocks) { has_taken_in(@view.tree, old @view.tree, blocks) }
 
+  // It keeps the latest proposal from each round's primary, and nobody else's.
+  claim every round: Round {
+    is_primary = sender == (round - 1) % @view.committee.weights.size
+    @proposals.get(round) == match message {
+      :proposal(its_round, block) if its_round == round and is_primary => block
+      else => old @proposals.get(round)
+    }
+  }
+
   // It answers a fetch with all that it has of the ancestry.
   claim if message is :fetch(wanted, known) {
     (result is some(:blocks(blocks)) and old @view.tree.is_ancestry(blocks, wanted, known))
@@ -341,6 +350,28 @@ pub spec fn is_justified(view: View, vote: Vote) -> Bool {
     and (vote.poll.step is :prevote or view.backs(Poll { round, step: :prevote }, vote.block))
 }
 
+// The block's branch has the last round's estimate. It has the primary's proposal too, if that lies
+// between the estimate and the last prevoted block.
+spec fn Node.may_prevote(self, block: BlockId) -> Bool {
+  tree = @view.tree
+  if @round == 1 { return tree.has(block) }
+  last = outcome_of(@view, @round - 1) else return false
+  if @proposals.get(@round) is some(proposal)
+      and tree.descends(last.prevoted, proposal)
+      and tree.descends(proposal, last.estimate)
+      and not tree.descends(block, proposal) {
+    return false
+  }
+
+  tree.has(block) and tree.descends(block, last.estimate)
+}
+
+pub spec fn Node.is_best_prevote(self, block: BlockId) -> Bool {
+  @may_prevote(block) and every other: BlockId {
+    if @may_prevote(other) { @view.tree.is_as_good_as(block, other) }
+  }
+}
+
 pub spec fn is_final(view: View, finality: Finality) -> Bool {
   view.tree.has(finality.block)
     and view.backs(Poll { round: finality.round, step: :precommit }, finality.block)
@@ -413,6 +444,11 @@ pub fn Node.act(edit self, now: Tick) -> Action? {
       and is_justified(old @view, vote)
   }
 
+  // In every round, it prevotes for the tip of the longest branch that it may vote on.
+  claim if result is some(:vote(vote)) and vote.poll.step is :prevote {
+    old @is_best_prevote(vote.block)
+  }
+
   // It forgets no poll that it has voted in, and skips none.
   claim every poll: Poll {
     @has_voted(poll)
@@ -452,6 +488,11 @@ pub fn Node.act(edit self, now: Tick) -> Action? {
       and outcome_of(old @view, old @round) is some(outcome)
       and (proposal is not none) == (@primary_of(round) == @me and outcome.estimate > @finalized())
       and (proposal is none or (proposal == outcome.estimate and @proposals.get(round) == proposal))
+  }
+
+  claim every round: Round {
+    @proposals.get(round) == old @proposals.get(round)
+      or (round == @round and result is some(:begin_round(_, some(_))))
   }
 
   // It counts its own vote, and that's all that it adds to its view.
@@ -561,6 +602,7 @@ fn Node.due_prevote(self, now: Tick) -> Vote? {
     vote.voter == @me
       and vote.poll == Poll { round: @round, step: :prevote }
       and is_justified(@view, vote)
+      and @is_best_prevote(vote.block)
   } else {
     @is_timer_running(now, 2) or @last_outcome() is none
   }
@@ -577,6 +619,13 @@ fn Node.due_prevote(self, now: Tick) -> Vote? {
   }
 
   block = @view.tree.best_tip(base)
+  proof @view.tree.descent_is_transitive(block, base, last.estimate)
+  prove every id: BlockId {
+    if @view.tree.has(id) { @view.tree.descends(id, genesis) }
+  } by {
+    @view.tree.is_rooted(id)
+  }
+
   Vote { poll: Poll { round: @round, step: :prevote }, voter: @me, block }
 }
 
