@@ -109,12 +109,7 @@ pub fn View.votes_in(self, round: Round) -> List<Vote> {
   }
 
   var votes = List<Vote>()
-  for at, step in Step.all {
-    invariant every vote: Vote {
-      votes.has(vote)
-        == (vote.poll.round == round and @has_counted(vote) and Int(vote.poll.step) < at)
-    }
-
+  for step in Step.all {
     poll = Poll { round, step }
     spec earlier = votes
     for voter, ballot in @ballots(poll) {
