@@ -51,7 +51,7 @@ A run may have at most 1000 voters, whether they're given by `--voters` or by `-
 - With under a third dishonest, an estimate includes everything that its round could still finalize (`estimate_has_every_final_block` in src/safety.stet). It is never a block that over two thirds of the precommits oppose, apart from genesis. It may still be one that the round can't finalize.
 - A node skips no step, and only waits for its timer, or for votes that it hasn't counted yet. Only a new round restarts the timer, and it never waits for the timer in a round that's complete. That those votes and their blocks will come isn't proved.
 - A primary proposes its estimate just when it hasn't finalized it, and keeps its own proposal.
-- No run starts with more than 1000 voters. That 1000 are accepted, and how more are refused, is only tested.
+- No run starts with more than 1000 voters. That 1000 are accepted, and that more are refused at once with exit code 2, is only tested.
 - No message can make a node panic or loop forever. This doesn't limit its memory or time: a node keeps every vote and proposal, even for a block or a round that never comes, so a dishonest voter could fill its memory. Its requests name every missing block, so they grow too, as they do under `--tactic scatter` while it's cut off. And it answers any request in full, even for the whole history.
 
 ## What's checked at run time
@@ -61,7 +61,7 @@ There's no cryptography. In place of hashes and signatures, each delivery is che
 **Progress is only tested.** Generated runs with partitions, loss and double voters all finalize new blocks once over two thirds of the weight is honest and in touch, even if the rest never return. They do so too while the liars keep voting for blocks that don't exist, voting in later rounds, or proposing a different block to each node. The writers in those runs are honest. A writer who keeps showing the nodes different longest branches can hold finality up for as long as it likes, and a test shows that it resumes once the writer stops.
 
 These are only tested as well:
-- that a node doesn't vote too early, and takes its turn as primary
+- that a node doesn't vote too early, and that it takes its turn as primary
 - that a node that was cut off votes again, and can stand in for a voter who leaves. The longest absence that's tried is 25,000 rounds
 - that the votes and proposals that a liar piles up don't slow down other messages
 - what the simulation sends, including each tactic's lies, and how often the writers fork
