@@ -93,7 +93,7 @@ fn Options.committee(self) -> Committee {
 // This isn't left to cli, which wouldn't give the limit for a number that overflows.
 fn parse_voter_count(text: Str) -> Size {
   // The count is refused before any memory is spent on it.
-  claim if succeeds { result <= max_voter_count }
+  claim if succeeds { 1 <= result <= max_voter_count }
 
   count = text.parse_int() catch e {
     if e is :malformed { fail Mistake.bad_count }
