@@ -13,7 +13,10 @@ None.
 7. Once over two thirds of the weight is honest and in touch, new blocks are finalized again, provided that the writers' branches only compete briefly.
 8. A node that was cut off for any number of rounds votes again once it's back in touch, so the others can rely on its weight.
 9. An honest prevote always names the tip of the longest branch that the node may vote on. That's any branch with the last round's estimate, or with the primary's proposal if the node follows it.
-10. A run with more than 1000 voters is refused before it starts, whether they're given by `--voters` or by `--weights`.
+10. A run with more than 1000 voters is refused before it starts, whether they're given by `--voters` or by `--weights`. So is a log with more than 1000 weights.
+11. The audit of a recorded run never blames an honest voter, however many lie, and finalizes every block that the run did.
+12. In any log whose finalized blocks conflict, the blamed voters hold at least a third of the weight.
+13. Reordering or repeating a log's blocks and votes never changes its audit.
 
 ## Other rules
 - Enough support is strictly more than two thirds of the total weight.
@@ -33,3 +36,9 @@ None.
 - Double voters see each honest vote as it's cast, and answer just that voter: with the same block (`echo`), with a random one that's no older than that voter's finalized block (`scatter`), or not at all (`silent`). They write no blocks, propose nothing and answer no requests.
 - A run may have a third or more of the weight dishonest, to show what goes wrong, but one voter has to be honest.
 - Counts of ticks have to fit in 32 bits, and the total weight in 63.
+- In a log, any ASCII white space separates words, and may come before a `#`. A comment takes a whole line, and needn't be UTF-8. Numbers have no sign, and may have leading zeros.
+- A second `weights` line is refused even if it's the same as the first.
+- In an audit too, a double voter counts for every known block. So a round in which over two thirds of the weight precommits twice finalizes them all.
+- Only a known block can be the P that founds a vote.
+- `--record` replaces FILE all at once, and does so before the report is printed. If FILE can't be written, the exit code is 3 even after a conflict. `--record -` is a wrong option.
+- `--audit` refuses any option but `--round`, even one that's given its default value.
