@@ -8,8 +8,13 @@ pub const genesis: BlockId = 0
 
 pub data Block { id: BlockId, parent: BlockId } where parent < id
 
+// An ancestor that's `length` blocks up. Searches take these to cross a long branch in about log n
+// steps.
+data Shortcut { to: BlockId, length: Int }
+
 pub type Tree {
   parents: Map<BlockId, BlockId> = Map(),
+  shortcuts: Map<BlockId, Shortcut> = Map(),
   children: Map<BlockId, List<BlockId>> = Map(),
 }
   claim every id, parent in @parents { parent < id and (parent == genesis or @parents.has(parent)) }
@@ -75,8 +80,20 @@ pub fn Tree.add(edit self, block: Block) {
   }
 
   if not @can_add(block) { return }
+  @shortcuts[block.id] = @shortcut_through(block.parent)
   @parents[block.id] = block.parent
   @children.get_or_insert(block.parent, []).push(block.id)
+}
+
+// Two shortcuts of one length join to make the next, as in Myers's random-access stack.
+fn Tree.shortcut_through(self, parent: BlockId) -> Shortcut {
+  if @shortcuts.get(parent) is some(first)
+      and @shortcuts.get(first.to) is some(second)
+      and first.length == second.length {
+    Shortcut { to: second.to, length: 2 * first.length + 1 }
+  } else {
+    Shortcut { to: parent, length: 1 }
+  }
 }
 
 // Walks from `id` toward genesis, and stops at the first block that's no newer than `limit`.
@@ -87,8 +104,20 @@ pub fn Tree.rewind(self, id: BlockId, limit: BlockId) -> BlockId {
 
   var at = id
   while at > limit and @parent(at) is some(parent) {
-    proof @descent_is_transitive(id, at, parent)
-    at = parent
+    shortcut = @shortcuts[at].to
+    at = if shortcut > limit { shortcut } else { parent }
+  }
+
+  at
+}
+
+// The deepest block on the path to `id` that passes a test, or else genesis. If a block passes, all
+// its ancestors have to.
+pub fn Tree.deepest_where(self, id: BlockId, passes: fn(BlockId) -> Bool) -> BlockId {
+  var at = id
+  while @parent(at) is some(parent) and not passes(at) {
+    shortcut = @shortcuts[at].to
+    at = if shortcut == parent or passes(shortcut) { parent } else { shortcut }
   }
 
   at

@@ -56,3 +56,29 @@ test "an ancestry matches the difference of two lists of paths" (
   expect tree_of(parents).ancestry(wanted, known)
     == lacking.keys().sorted().map(id => Block { id, parent: parents[id - 1] })
 }
+
+test "searches for an ancestor match a list of paths" (shape: List<u8>, pick: u8) {
+  // Long branches have long shortcuts.
+  parents = parents_from(shape.map(byte => byte % 3))
+  tree = tree_of(parents)
+  path = path_to(parents, Int(pick) % (parents.size + 1))
+  for id in 0..=parents.size {
+    own_path = path_to(parents, id)
+    expect tree.rewind(id, pick) == own_path.last_where(block => block <= pick)
+    expect tree.deepest_where(id, block => path.has(block))
+      == own_path.last_where(block => path.has(block))
+    expect tree.deepest_where(id, _ => false) == genesis
+  }
+}
+
+test "a search of a long branch tests few of its blocks" {
+  tree = tree_of(List.filled_by(10_000, at => at))
+  limit = each(0, 1, 4095, 5000, 9999)
+  var count = 0
+  found = tree.deepest_where(10_000, block => {
+    count += 1
+    block <= limit
+  })
+
+  expect found == limit and count <= 80
+}
