@@ -1,5 +1,5 @@
 // These tests run the real main on a simulated machine.
-import server/scenarios { CommandResult, run_command }
+import server/scenarios { CommandResult, read_file, run_command, write_file }
 
 fn with_tool(scene: fn()) { scenarios.run(main, autostart: false, scene) }
 
@@ -237,5 +237,44 @@ test "the report says whether the dishonest weight is under a third" with scenar
     )
     expect run_command("--weights 33,66 --double-voters 0").stdout
       .contains("33 of 99, which is a third or more")
+  })
+}
+
+const split_run =
+  "--voters 4 --double-voters 2,3 --partition 0-100:0/1 --block-interval 8 --forks 0"
+
+test "--record replaces a file with the run's log, and leaves the report as it was" with scenarios {
+  arguments = "{split_run} --seed 3 --ticks 16"
+  with_tool(() => {
+    write_file("run.log", "an older and longer file\n".repeat(100))
+    expect run_command("{arguments} --record run.log") == run_command(arguments)
+    expect read_file("run.log") == """
+      weights 1,1,1,1
+      block 1 0
+      block 2 0
+      prevote 1 0 1
+      prevote 1 1 0
+      prevote 1 2 0
+      prevote 1 2 1
+      prevote 1 3 0
+      prevote 1 3 1
+      precommit 1 0 1
+      precommit 1 1 0
+      precommit 1 2 0
+      precommit 1 2 1
+      precommit 1 3 0
+      precommit 1 3 1
+
+      """
+  })
+}
+
+test "a log that can't be written gives the report, a message and exit code 3" with scenarios {
+  arguments = each("--ticks 45", "{split_run} --seed 3 --ticks 45")
+  with_tool(() => {
+    result = run_command("{arguments} --record missing/run.log")
+    expect result.exit_code == 3 and result.stdout == run_command(arguments).stdout
+    expect result.stderr
+      == "finality: the log wasn't written: \"missing/run.log\": no such file or folder\n"
   })
 }

@@ -24,6 +24,7 @@ pub data Options {
   double_voters: Text?,       // the dishonest voters
   tactic: Tactic = :echo,     // what they do
   round: Round?,              // draw this round's tallies for every block
+  record: cli.File?,          // also write the run's weights, blocks and votes to this log
 }
 
 pub Options is cli.Cli {
@@ -34,6 +35,7 @@ pub Options is cli.Cli {
   partitions as "--partition FROM-TO:LIST/LIST"
   double_voters as "--double-voters LIST"
   tactic as "--tactic"
+  record as "--record FILE"
 }
 
 pub table Mistake  | message: LogLine {

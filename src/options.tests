@@ -42,6 +42,7 @@ test "each option goes to its own part of the scenario" {
     double_voters: "2,0",
     tactic: :scatter,
     round: none,
+    record: none,
   }
 
   partitions: List<Partition> = [

@@ -8,6 +8,8 @@ pub const genesis: BlockId = 0
 
 pub data Block { id: BlockId, parent: BlockId } where parent < id
 
+pub Block is Ordered
+
 // An ancestor that's `length` blocks up. Searches take these to cross a long branch in about log n
 // steps.
 data Shortcut { to: BlockId, length: Int }
@@ -37,6 +39,9 @@ pub fn Tree.parent(self, id: BlockId) -> BlockId? {
 }
 
 pub fn Tree.has(self, id: BlockId) -> Bool { id == genesis or @parents.has(id) }
+
+// Every block but genesis.
+pub fn Tree.blocks(self) -> List<Block> { @parents.map((id, parent) => Block { id, parent }) }
 
 pub fn Tree.children_of(self, id: BlockId) -> [BlockId] {
   claim every child in result { @parent(child) == id }

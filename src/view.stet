@@ -103,6 +103,13 @@ pub spec fn View.has_counted(self, vote: Vote) -> Bool {
   }
 }
 
+// The rounds that have a counted vote, earliest first.
+pub fn View.rounds(self) -> List<Round> {
+  var rounds = @polls.map((poll, _) => poll.round).sorted()
+  rounds.dedup()
+  rounds
+}
+
 pub fn View.votes_in(self, round: Round) -> List<Vote> {
   claim every vote: Vote {
     result.has(vote) == (vote.poll.round == round and @has_counted(vote))
