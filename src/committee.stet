@@ -5,6 +5,10 @@ pub type Voter = Size
 
 pub type Weight = Int where it >= 1
 
+pub const max_voter_count = 1000
+
+pub fn parse_weight(text: [u8]) -> Weight? { Weight.of(try text.parse_digits(10)) }
+
 pub type Committee { pub readonly weights: List<Weight>, pub readonly total: Int }
   claim not @weights.is_empty() and @total == @weights.sum() and @total >= 1
 

@@ -1,8 +1,10 @@
 // Trees and votes that several modules' tests share.
 import ./committee { Committee, Weight }
+import ./log_format { LogParser }
 import ./rounds { tallies }
 import ./tree { Block, BlockId, Tree, genesis }
 import ./view { Poll, View, Vote }
+import ./vote_log { VoteLog }
 import ./waiting { Waiting }
 
 // Block n has the parent `parents[n - 1]`.
@@ -68,4 +70,10 @@ pub fn plain_support(weights: [Weight], parents: [BlockId], votes: [Vote], block
   }
 
   sum
+}
+
+pub fn parse_log(text: [u8]) -> VoteLog {
+  var parser = LogParser()
+  for line in text.split('\n') { parser.add_line(line) }
+  parser.finish()
 }

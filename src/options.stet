@@ -1,13 +1,12 @@
 // The command line, and the scenario that it describes.
 import cli
-import ./committee { Committee, Voter, Weight }
+import ./committee { Committee, Voter, Weight, max_voter_count, parse_weight }
 import ./network { Conditions, Partition, Percent }
 import ./node { Delay }
 import ./simulation { Scenario, Tactic }
 import ./view { Round }
 
 const default_voter_count = 7
-const max_voter_count = 1000
 
 // Simulates voters who finalize a forked history, and draws the result. Voters are numbered from 0,
 // and a LIST of them is written as in 0,2,4-6.
@@ -106,8 +105,6 @@ fn parse_voter_count(text: Str) -> Size {
   if count > max_voter_count { fail Mistake.too_many_voters }
   count
 }
-
-fn parse_weight(text: Str) -> Weight? { Weight.of(try text.parse_digits(10)) }
 
 fn parse_voters(list: Str, count: Size) -> Set<Voter> {
   var voters = Set<Voter>()
