@@ -2,63 +2,82 @@
 import unicode
 import ./committee { Committee }
 import ./rounds { tallies }
-import ./simulation { Simulation }
-import ./tree { BlockId, genesis }
-import ./view { Poll, Round }
+import ./simulation { Settlement, Simulation }
+import ./tree { Block, BlockId, genesis }
+import ./view { Poll, Round, View }
 
 const bar_width = 10
 
-// Each block shows the votes of the round that decided it, unless `only_round` is given.
+// What there is to draw. Blocks' numbers may have gaps.
+data Chart {
+  view: read View,
+  finalized: read Map<BlockId, Round>,  // Every finalized block but genesis, with its round.
+  latest_round: Round,
+  notes: Map<BlockId, Text> = Map(),
+}
+
+fn Chart.is_final(self, id: BlockId) -> Bool { id == genesis or @finalized.has(id) }
+
 pub fn draw_tree(simulation: Simulation, only_round: Round?) -> Text {
-  world = simulation.cluster.world
-  rounds = if only_round is some(round) {
-    List.filled(block_count(simulation), round)
-  } else {
-    deciding_rounds(simulation)
+  var finalized = Map<BlockId, Round>(), notes = Map<BlockId, Text>()
+  for id, settlement in simulation.settled {
+    finalized[id] = settlement.finality.round
+    if settlement.finality.block == id { notes[id] = note(settlement) }
   }
 
-  var cells = List.filled(rounds.size, List<Text>())
-  ids: List<BlockId> = List.filled_by(rounds.size, id => id)
-  for round, blocks in ids.group_by(id => rounds[id]) {
-    prevotes = tallies(world, Poll { round, step: :prevote }, blocks)
-    precommits = tallies(world, Poll { round, step: :precommit }, blocks)
-    for at, id in blocks {
+  cluster = simulation.cluster
+  draw(
+    Chart { view: cluster.world, finalized, latest_round: cluster.latest_round(), notes },
+    only_round,
+  )
+}
+
+// Each block shows the votes of the round that decided it, unless `only_round` is given.
+fn draw(chart: Chart, only_round: Round?) -> Text {
+  view = chart.view
+  blocks = view.tree.blocks().sorted()
+  rounds = deciding_rounds(chart, blocks)
+  var cells = Map<BlockId, List<Text>>()
+  for round, ids in rounds.keys().group_by(id => only_round else rounds[id]) {
+    prevotes = tallies(view, Poll { round, step: :prevote }, ids)
+    precommits = tallies(view, Poll { round, step: :precommit }, ids)
+    for at, id in ids {
       cells[id] = [
         "{round}",
-        bar(world.committee, prevotes[at]),
-        bar(world.committee, precommits[at]),
+        bar(view.committee, prevotes[at]),
+        bar(view.committee, precommits[at]),
       ]
     }
   }
 
   var rows: List<List<Text>> = [["block", "round", "prevotes", "precommits"]]
-  for line in lay_out(simulation) {
-    mark = if simulation.is_final(line.id) { "●" } else { "○" }
-    label: List<Text> = ["{line.prefix}{mark} #{line.id}"]
-    rows.push(
-      label + if line.id == genesis { [] } else { cells[line.id] + note(simulation, line.id) }
-    )
+  for line in lay_out(chart, blocks) {
+    mark = if chart.is_final(line.id) { "●" } else { "○" }
+    var row: List<Text> = ["{line.prefix}{mark} #{line.id}"]
+    if line.id != genesis { row.extend(cells[line.id]) }
+    if chart.notes.get(line.id) is some(text) { row.push(text) }
+    rows.push(row)
   }
 
   unicode.format_table(rows, [:left, :right])
 }
 
-fn block_count(simulation: Simulation) -> Size { simulation.cluster.newest_block + 1 }
+// For each of the blocks, which go from oldest to newest, the round that finalized it or a rival.
+// If none has, it's the latest round.
+fn deciding_rounds(chart: Chart, blocks: [Block]) -> Map<BlockId, Round> {
+  var first_winners = Map<BlockId, Round>()  // By parent, the round of its oldest finalized child.
+  for block in reverse blocks {
+    if chart.finalized.get(block.id) is some(round) { first_winners[block.parent] = round }
+  }
 
-// For each block, the round that finalized it or a rival. If none has, it's the latest round in
-// which a node has voted.
-fn deciding_rounds(simulation: Simulation) -> List<Round> {
-  tree = simulation.cluster.world.tree
-  var rounds = List.filled(block_count(simulation), simulation.cluster.latest_round())
-  for id in 1..rounds.size {
-    parent = tree.parent(id) else panic("the world has every block")
-    if simulation.settled.get(id) is some(settlement) {
-      rounds[id] = settlement.finality.round
-    } else if not simulation.is_final(parent) {
-      rounds[id] = rounds[parent]
-    } else if tree.children_of(parent).first_where(rival => simulation.is_final(rival))
-        is some(rival) {
-      rounds[id] = simulation.settled[rival].finality.round
+  var rounds = Map<BlockId, Round>()
+  for block in blocks {
+    rounds[block.id] = if chart.finalized.get(block.id) is some(round) {
+      round
+    } else if chart.is_final(block.parent) {
+      first_winners.get(block.parent) else chart.latest_round
+    } else {
+      rounds[block.parent]
     }
   }
 
@@ -73,22 +92,20 @@ fn bar(committee: Committee, weight: Int) -> Text {
   "{"█".repeat(filled)}{"·".repeat(bar_width - filled)} {number}{check}"
 }
 
-fn note(simulation: Simulation, id: BlockId) -> List<Text> {
-  settlement = simulation.settled.get(id) else return []
-  if settlement.finality.block != id { return [] }
-  ["← {settlement.block_count.with_noun("block", "blocks")} finalized at tick {settlement.tick}"]
+fn note(settlement: Settlement) -> Text {
+  "← {settlement.block_count.with_noun("block", "blocks")} finalized at tick {settlement.tick}"
 }
 
 data Line { prefix: Text, id: BlockId }
 data Branch { depth: Size, is_start: Bool, id: BlockId }
 
 // A block's main child continues its column. Its other children are indented, and come first.
-fn lay_out(simulation: Simulation) -> List<Line> {
-  tree = simulation.cluster.world.tree
-  var lengths = List.filled(block_count(simulation), 0)
-  for id in reverse 1..lengths.size {
-    parent = tree.parent(id) else panic("the world has every block")
-    lengths[parent] = max(lengths[parent], lengths[id] + 1)
+fn lay_out(chart: Chart, blocks: [Block]) -> List<Line> {
+  var lengths = Map<BlockId, Int>()
+  for block in reverse blocks {
+    length = lengths.get_or_insert(block.id, 0) + 1
+    edit longest = lengths.get_or_insert(block.parent, 0)
+    longest = max(longest, length)
   }
 
   var lines = List<Line>()
@@ -101,8 +118,8 @@ fn lay_out(simulation: Simulation) -> List<Line> {
     }
 
     lines.push(Line { prefix, id: branch.id })
-    children = tree.children_of(branch.id)
-    main = children.max_by(id => (simulation.is_final(id), lengths[id], -id)) else continue
+    children = chart.view.tree.children_of(branch.id)
+    main = children.max_by(id => (chart.is_final(id), lengths[id], -id)) else continue
     pending.push(Branch { depth: branch.depth, is_start: false, id: main })
     for id in reverse children {
       if id != main {
