@@ -77,3 +77,8 @@ pub fn parse_log(text: [u8]) -> VoteLog {
   for line in text.split('\n') { parser.add_line(line) }
   parser.finish()
 }
+
+// Writes a log from entries such as "block 1 0; prevote 1 0 1".
+pub fn log_of(weights: Str, entries: Str) -> VoteLog {
+  parse_log("weights {weights}\n{entries.replace(";", "\n")}")
+}

@@ -1,7 +1,7 @@
 // A committee's blocks and votes, as an audit is given them. Unlike a view, a log keeps every vote,
 // and blocks that don't lead back to genesis.
 import ./committee { Committee }
-import ./tree { Block }
+import ./tree { Block, BlockId, genesis }
 import ./view { View, Vote }
 
 // The lists are sorted and have no repeats, so nothing that reads a log can depend on the order of
@@ -32,4 +32,23 @@ pub fn VoteLog.new(
 
 pub fn VoteLog.of(view: View) -> VoteLog {
   VoteLog(view.committee, view.tree.blocks(), view.rounds().flat_map(round => view.votes_in(round)))
+}
+
+// The blocks that the log links to genesis, and the votes for them.
+pub fn VoteLog.view(self) -> View {
+  var view = View(@committee)
+  for block in @blocks { view.add_block(block) }
+  for vote in @votes {
+    if view.tree.has(vote.block) { view.count(vote) }
+  }
+
+  view
+}
+
+// The blocks that a line names but no line gives, lowest first.
+pub fn VoteLog.missing_blocks(self) -> List<BlockId> {
+  var given = Set.of(@blocks.map(block => block.id))
+  given.add(genesis)
+  named = @blocks.map(block => block.parent) + @votes.map(vote => vote.block)
+  Set.of(named.filter(id => not given.has(id))).keys().sorted()
 }
