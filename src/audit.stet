@@ -1,5 +1,6 @@
-// What a log shows: which blocks are finalized, and whether they conflict.
+// What a log shows: which blocks are finalized, whether they conflict, and who is to blame.
 import ./backing { backing_of }
+import ./blame { Offense, find_offenses }
 import ./tree { BlockId, genesis }
 import ./view { Poll, Round, View }
 import ./vote_log { VoteLog }
@@ -7,6 +8,7 @@ import ./vote_log { VoteLog }
 pub type Audit {
   pub readonly view: View,
   pub readonly finalized: Map<BlockId, Round>,  // The earliest round for each, without genesis.
+  pub readonly offenses: List<Offense?>,        // In the committee's order.
   pub readonly waiting_count: Size,
   pub readonly missing: List<BlockId>,
 }
@@ -14,8 +16,9 @@ pub type Audit {
 pub fn Audit.of(log: VoteLog) -> Audit {
   view = log.view()
   finalized = find_finalized(view)
+  offenses = find_offenses(view)
   waiting_count = log.votes.count(vote => not view.tree.has(vote.block))
-  Audit { view, finalized, waiting_count, missing: log.missing_blocks() }
+  Audit { view, finalized, offenses, waiting_count, missing: log.missing_blocks() }
 }
 
 fn find_finalized(view: View) -> Map<BlockId, Round> {
@@ -39,6 +42,10 @@ fn finalize_path(edit finalized: Map<BlockId, Round>, view: View, tip: BlockId, 
     finalized[at] = round
     at = parent
   }
+}
+
+pub fn Audit.blamed_weight(self) -> Int {
+  @view.committee.weigh(voter => @offenses[voter] is not none)
 }
 
 // The two lowest finalized children at the first fork among the finalized blocks.

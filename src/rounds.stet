@@ -215,7 +215,7 @@ pub fn outcome_of(view: View, round: Round) -> Outcome? {
 }
 
 // The deepest ancestor of `start` that the poll hasn't ruled out, or else genesis.
-fn deepest_possible(view: View, poll: Poll, start: BlockId) -> BlockId {
+pub fn deepest_possible(view: View, poll: Poll, start: BlockId) -> BlockId {
   proved require view.tree.has(start)
   claim view.tree.descends(start, result) and view.tree.has(result)
   claim result == genesis or not rules_out(view, poll, result)
@@ -223,21 +223,7 @@ fn deepest_possible(view: View, poll: Poll, start: BlockId) -> BlockId {
     if block > result and view.tree.descends(start, block) { rules_out(view, poll, block) }
   }
 
-  var at = start, tips = rewound(view.tree, view.ballots(poll), start)
-  while view.tree.parent(at) is some(parent) {
-    invariant view.tree.descends(start, at)
-      and view.tree.has(at)
-      and are_rewound(view, poll, tips, at)
-    invariant every block in 0..=at {
-      view.tree.descends(start, block) == view.tree.descends(at, block)
-    }
-
-    if not is_ruled_out(view, proof_only(poll), tips, at) { break }
-    at = parent
-    tips = rewound(view.tree, tips, parent)
-  }
-
-  at
+  view.tree.deepest_where(start, block => not is_ruled_out(view, poll, block))
 }
 
 // The tips are a poll's ballots, each moved back to its first ancestor that's no newer than
@@ -289,12 +275,16 @@ fn support_at(view: View, poll: ProofOnly<Poll>, tips: [Ballot], block: BlockId)
   view.committee.weigh(voter => tips[voter].covers(block))
 }
 
-fn is_ruled_out(view: View, poll: ProofOnly<Poll>, tips: [Ballot], block: BlockId) -> Bool {
-  proved require are_rewound(view, poll, tips, block)
+fn is_ruled_out(view: View, poll: Poll, block: BlockId) -> Bool {
   claim result == rules_out(view, poll, block)
 
-  against =
-    view.committee.weigh(voter => tips[voter] is not :absent and tips[voter] != :single(block))
+  ballots = view.ballots(poll)
+  against = view.committee.weigh(voter => match ballots[voter] {
+    :absent => false
+    :single(tip) => not view.tree.is_descendant(tip, block)
+    :double(_, _) => true
+  })
+
   against >= view.committee.threshold()
 }
 

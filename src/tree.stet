@@ -52,6 +52,12 @@ pub fn Tree.children_of(self, id: BlockId) -> [BlockId] {
   @children.get(id) else []
 }
 
+// The blocks that have no children, oldest first.
+pub fn Tree.leaves(self) -> List<BlockId> {
+  ids = [genesis] + @parents.keys().sorted()
+  ids.filter(id => @children_of(id).is_empty())
+}
+
 // Whether `ancestor` is on the path from genesis to `id`. A block descends from itself.
 pub spec fn Tree.descends(self, id: BlockId, ancestor: BlockId) -> Bool {
   decreases id
