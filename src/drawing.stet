@@ -1,5 +1,6 @@
 // Draws the tree of blocks from genesis downward, with each block's tallies beside it.
 import unicode
+import ./audit { Audit }
 import ./committee { Committee }
 import ./rounds { tallies }
 import ./simulation { Settlement, Simulation }
@@ -30,6 +31,11 @@ pub fn draw_tree(simulation: Simulation, only_round: Round?) -> Text {
     Chart { view: cluster.world, finalized, latest_round: cluster.latest_round(), notes },
     only_round,
   )
+}
+
+pub fn draw_audited_tree(audit: Audit, only_round: Round?) -> Text {
+  latest_round = audit.view.rounds().last() else 1
+  draw(Chart { view: audit.view, finalized: audit.finalized, latest_round }, only_round)
 }
 
 // Each block shows the votes of the round that decided it, unless `only_round` is given.

@@ -1,20 +1,29 @@
 // finality [OPTIONS]
 //
-// Runs one simulation, and draws it. It exits with 1 if finalized blocks conflict.
+// Runs one simulation, or audits a log of votes, and draws it. It exits with 1 if finalized blocks
+// conflict.
 import cli
 import io
-import ./log_format { format_log }
-import ./options { Options }
+import ./audit { Audit }
+import ./log_format { LogError, LogParser, format_log }
+import ./options { Mistake, Options, has_only_audit_options }
 import ./report
 import ./simulation
+import ./view { Round }
 import ./vote_log { VoteLog }
 
 fn main() -> u8 {
   options = cli.read<Options>("finality") catch e { return cli.report(e) }
-  scenario = options.scenario() catch mistake {
-    return cli.report(cli.invalid("finality", mistake.message))
+  file = options.audit else return run_simulation(options)
+  if not has_only_audit_options(Env.args().map(argument => "{argument}")) {
+    return refuse(Mistake.not_for_an_audit.message)
   }
 
+  run_audit(file.path(), options.round)
+}
+
+fn run_simulation(options: Options) -> u8 {
+  scenario = options.scenario() catch mistake { return refuse(mistake.message) }
   finished = simulation.run(scenario)
 
   // The log comes first, since a closed pipe ends the program as it prints.
@@ -29,6 +38,27 @@ fn main() -> u8 {
 
   if record_error is some(e) { io.report(3, "finality: the log wasn't written: {e}") } else { code }
 }
+
+// With no path, it reads standard input.
+fn run_audit(path: Path?, only_round: Round?) -> u8 {
+  log = read_log(path) catch e {
+    return match e {
+      LogError(error) => refuse(error.message())
+      io.Error(error) => refuse("the log can't be read: {error}")
+    }
+  }
+
+  audit = Audit.of(log)
+  print_report(report.describe_audit(audit, only_round), audit.conflict() is not none)
+}
+
+fn read_log(path: Path?) -> VoteLog {
+  var parser = LogParser()
+  io.reader_or_stdin(path).each_line(line => parser.add_line(line))
+  parser.finish()
+}
+
+fn refuse(message: LogLine) -> u8 { cli.report(cli.invalid("finality", message)) }
 
 // Returns the exit code.
 fn print_report(text: Str, has_conflict: Bool) -> u8 {

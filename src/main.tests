@@ -278,3 +278,341 @@ test "a log that can't be written gives the report, a message and exit code 3" w
       == "finality: the log wasn't written: \"missing/run.log\": no such file or folder\n"
   })
 }
+
+test "an audit of a log that's out of order, in which a voter leaves a block that's ruled out"
+    with scenarios {
+  log = """
+    # Voter 2 precommits #20, and may then leave it, since round 1 rules it out.
+    weights 3,2,2,1
+
+    precommit 2 0 30
+    precommit 2 1 30
+    precommit 2 2 30
+    prevote 3 0 40
+    block 40 30
+    block 30 21
+    block 21 10
+    block 20 10
+    block 10 0
+    prevote 1 0 20
+    prevote 1 1 20
+    prevote 1 2 20
+    prevote 1 3 21
+    precommit 1 0 10
+    precommit 1 1 10
+    precommit 1 2 20
+    precommit 1 2 20
+    precommit 1 3 10
+    block 20 10
+    prevote 2 0 30
+    prevote 2 1 30
+    prevote 2 2 30
+    prevote 2 3 30
+    """
+
+  with_tool(() => {
+    write_file("votes.log", log)
+    result = run_command("--audit votes.log")
+    expect result.exit_code == 0 and result.stdout == """
+      With 4 voters, a block needs a weight of 6 out of 8.
+
+      block    round  prevotes        precommits
+      ● #0
+      ● #10        1  ██████████ 8 ✓  ██████████ 8 ✓
+      ├─○ #20      2  ·········· 0    ·········· 0
+      ● #21        2  ██████████ 8 ✓  ████████·· 7 ✓
+      ● #30        2  ██████████ 8 ✓  ████████·· 7 ✓
+      ○ #40        3  ███······· 3    ·········· 0
+
+      ● finalized  ○ not finalized  ✓ enough weight
+      A double vote counts once, for every block.
+
+      voter  weight
+          0       3  is not blamed
+          1       2  is not blamed
+          2       2  is not blamed
+          3       1  is not blamed
+
+      Blocks: 5 known, 3 finalized.
+      Waiting votes: 0.
+      Missing blocks: none.
+      Blamed weight: 0 of 8, which is under a third.
+      All finalized blocks lie on one path.
+
+      """
+  })
+}
+
+test "an audit names the double voters behind a conflict" with scenarios {
+  log = """
+    weights 1,1,1,1
+    block 2 0
+    block 1 0
+    block 3 1
+    block 4 2
+    prevote 1 0 1
+    prevote 1 1 2
+    prevote 1 2 2
+    prevote 1 2 1
+    prevote 1 3 4
+    prevote 1 3 3
+    prevote 1 3 1
+    precommit 1 0 1
+    precommit 1 1 2
+    precommit 1 2 1
+    precommit 1 2 2
+    precommit 1 3 1
+    precommit 1 3 2
+    prevote 2 0 3
+    prevote 2 1 4
+    """
+
+  with_tool(() => {
+    write_file("votes.log", log)
+    result = run_command("--audit votes.log --round 1")
+    expect result.exit_code == 1 and result.stdout == """
+      With 4 voters, a block needs a weight of 3 out of 4.
+
+      block   round  prevotes        precommits
+      ● #0
+      ├─● #2      1  ███████··· 3 ✓  ███████··· 3 ✓
+      │ ○ #4      1  █████····· 2    █████····· 2
+      ● #1        1  ███████··· 3 ✓  ███████··· 3 ✓
+      ○ #3        1  █████····· 2    █████····· 2
+
+      ● finalized  ○ not finalized  ✓ enough weight
+      A double vote counts once, for every block.
+
+      voter  weight
+          0       1  is not blamed
+          1       1  is not blamed
+          2       1  cast a double prevote in round 1: #1 and #2
+          3       1  cast a double prevote in round 1: #1 and #3
+
+      Blocks: 4 known, 2 finalized.
+      Waiting votes: 0.
+      Missing blocks: none.
+      Blamed weight: 2 of 4, which is a third or more.
+      CONFLICT: #1 and #2 are both finalized.
+
+      """
+  })
+}
+
+test "an audit of standard input names the unfounded votes behind a conflict" with scenarios {
+  log = """
+    weights 1,1,1,1
+    block 1 0
+    block 2 1
+    block 3 1
+    block 4 3
+    prevote 1 0 2
+    prevote 1 1 2
+    prevote 1 2 2
+    precommit 1 0 2
+    precommit 1 1 2
+    precommit 1 2 2
+    prevote 2 0 2
+    prevote 2 1 4
+    prevote 2 2 4
+    prevote 2 3 4
+    precommit 2 1 4
+    precommit 2 2 4
+    precommit 2 3 4
+    """
+
+  with_tool(() => {
+    result = run_command("--audit -", input: log)
+    expect result.exit_code == 1 and result.stdout == """
+      With 4 voters, a block needs a weight of 3 out of 4.
+
+      block   round  prevotes        precommits
+      ● #0
+      ● #1        1  ███████··· 3 ✓  ███████··· 3 ✓
+      ├─● #2      1  ███████··· 3 ✓  ███████··· 3 ✓
+      ● #3        2  ███████··· 3 ✓  ███████··· 3 ✓
+      ● #4        2  ███████··· 3 ✓  ███████··· 3 ✓
+
+      ● finalized  ○ not finalized  ✓ enough weight
+      A double vote counts once, for every block.
+
+      voter  weight
+          0       1  is not blamed
+          1       1  cast an unfounded prevote in round 2: #4
+          2       1  cast an unfounded prevote in round 2: #4
+          3       1  cast an unfounded prevote in round 2: #4
+
+      Blocks: 4 known, 4 finalized.
+      Waiting votes: 0.
+      Missing blocks: none.
+      Blamed weight: 3 of 4, which is a third or more.
+      CONFLICT: #2 and #3 are both finalized.
+
+      """
+  })
+}
+
+test "an audit counts waiting votes, and lists the missing blocks" with scenarios {
+  log = """
+    weights 3,3,3,1,1
+    block 1 0
+    block 2 0
+    block 7 5
+    prevote 1 0 1
+    prevote 1 1 1
+    prevote 1 1 9
+    prevote 1 1 9
+    prevote 1 2 1
+    precommit 1 0 1
+    precommit 1 1 1
+    precommit 1 2 7
+    precommit 1 3 2
+    precommit 1 4 2
+    precommit 9000000000000000000 4 2
+    precommit 9000000000000000000 4 1
+    """
+
+  with_tool(() => {
+    write_file("votes.log", log)
+    result = run_command("--audit votes.log --round 1")
+    expect result.exit_code == 0 and result.stdout == """
+      With 5 voters, a block needs a weight of 8 out of 11.
+
+      block   round  prevotes         precommits
+      ● #0
+      ├─○ #2      1  ··········  0    █·········  2
+      ○ #1        1  ████████··  9 ✓  █████·····  6
+
+      ● finalized  ○ not finalized  ✓ enough weight
+      A double vote counts once, for every block.
+
+      voter  weight
+          0       3  is not blamed
+          1       3  is not blamed
+          2       3  is not blamed
+          3       1  cast an unfounded precommit in round 1: #2
+          4       1  cast a double precommit in round 9000000000000000000: #1 and #2
+
+      Blocks: 2 known, 0 finalized.
+      Waiting votes: 2.
+      Missing blocks: #5, #9.
+      Blamed weight: 2 of 11, which is under a third.
+      All finalized blocks lie on one path.
+
+      """
+  })
+}
+
+test "a conflict that's recorded can be audited" with scenarios {
+  with_tool(() => {
+    recorded = run_command("{split_run} --seed 3 --ticks 45 --record run.log")
+    expect recorded.exit_code == 1 and recorded.stdout == """
+      With 4 voters, a block needs a weight of 3 out of 4.
+      Partition from tick 0 to 100: 0 / 1
+
+      block   round  prevotes        precommits
+      ● #0
+      ├─● #1      1  ███████··· 3 ✓  ███████··· 3 ✓  ← 1 block finalized at tick 20
+      ● #2        2  ███████··· 3 ✓  ███████··· 3 ✓
+      ● #3        2  ███████··· 3 ✓  ███████··· 3 ✓  ← 2 blocks finalized at tick 36
+      ○ #4        2  █████····· 2    █████····· 2
+      ○ #5        2  █████····· 2    █████····· 2
+
+      ● finalized  ○ not finalized  ✓ enough weight
+      A tally counts every vote that was cast, even one that no node has received.
+      A double vote counts once, for every block.
+
+      voter  weight
+          0       1  finalized #1, and is in round 3
+          1       1  finalized #3, and is in round 3
+          2       1  is dishonest, and cast 4 double votes
+          3       1  is dishonest, and cast 4 double votes
+
+      Blocks: 5 written, 3 finalized.
+      Messages: 47 sent, 16 lost.
+      Dishonest weight: 2 of 4, which is a third or more.
+      CONFLICT: voters 0 and 1 finalized blocks on different branches.
+
+      """
+
+    audited = run_command("--audit run.log")
+    expect audited.exit_code == 1 and audited.stdout == """
+      With 4 voters, a block needs a weight of 3 out of 4.
+
+      block   round  prevotes        precommits
+      ● #0
+      ├─● #1      1  ███████··· 3 ✓  ███████··· 3 ✓
+      ● #2        2  ███████··· 3 ✓  ███████··· 3 ✓
+      ● #3        2  ███████··· 3 ✓  ███████··· 3 ✓
+      ○ #4        2  █████····· 2    █████····· 2
+      ○ #5        2  █████····· 2    █████····· 2
+
+      ● finalized  ○ not finalized  ✓ enough weight
+      A double vote counts once, for every block.
+
+      voter  weight
+          0       1  is not blamed
+          1       1  is not blamed
+          2       1  cast a double prevote in round 1: #0 and #1
+          3       1  cast a double prevote in round 1: #0 and #1
+
+      Blocks: 5 known, 3 finalized.
+      Waiting votes: 0.
+      Missing blocks: none.
+      Blamed weight: 2 of 4, which is a third or more.
+      CONFLICT: #1 and #2 are both finalized.
+
+      """
+  })
+}
+
+fn refusal_of(message: Str) -> CommandResult {
+  CommandResult { exit_code: 2, stderr: "finality: {message} (see --help)\n" }
+}
+
+test "a log that's wrong or can't be read is refused like a wrong option" with scenarios {
+  with_tool(() => {
+    write_file(
+      "votes.log",
+      "# two parents\nweights 1,1,1\n\nblock 1 0\nblock 2 1\nblock 2 0\nprevote 1 3 1\n",
+    )
+    expect run_command("--audit votes.log")
+      == refusal_of("line 6: this block already has another parent")
+    expect run_command("--audit -") == refusal_of("the log has no weights")
+    expect run_command("--audit other.log")
+      == refusal_of("the log can't be read: \"other.log\": no such file or folder")
+  })
+}
+
+test "only --round may go with --audit, even if the others have their defaults" with scenarios {
+  other = each(
+    "--voters 7",
+    "--weights 1",
+    "--ticks 100",
+    "--seed 1",
+    "--delay 5",
+    "--loss 0",
+    "--block-interval 4",
+    "--forks 30",
+    "--partition 1-2:0/1",
+    "--double-voters 0",
+    "--tactic echo",
+    "--record run.log",
+  )
+
+  with_tool(() => {
+    write_file("votes.log", "weights 1\n")
+    expect run_command("--audit votes.log {other}")
+      == refusal_of("only --round may go with --audit")
+    expect run_command("--round=2 --audit=votes.log").exit_code == 0
+  })
+}
+
+test "--help describes --record and --audit" with scenarios {
+  option = each("--record FILE", "--audit FILE")
+  with_tool(() => {
+    expect run_command("--help").stdout
+      .lines()
+      .any(line => line.contains(option) and line.contains("log"))
+  })
+}

@@ -24,6 +24,7 @@ pub data Options {
   tactic: Tactic = :echo,     // what they do
   round: Round?,              // draw this round's tallies for every block
   record: cli.File?,          // also write the run's weights, blocks and votes to this log
+  audit: cli.FileOrDash?,     // check this log in place of a run, with no other option but --round
 }
 
 pub Options is cli.Cli {
@@ -35,6 +36,7 @@ pub Options is cli.Cli {
   double_voters as "--double-voters LIST"
   tactic as "--tactic"
   record as "--record FILE"
+  audit as "--audit FILE"
 }
 
 pub table Mistake  | message: LogLine {
@@ -50,6 +52,15 @@ pub table Mistake  | message: LogLine {
   backward_ticks   | "a partition has to heal after it begins"
   in_two_groups    | "a voter can only be in one group of a partition"
   nobody_is_honest | "at least one voter has to be honest"
+  not_for_an_audit | "only --round may go with --audit"
+}
+
+// Whether a valid command line has no option but --audit and --round. This goes by its words, since
+// Options can't tell a default from a value that was given. No value begins with two dashes.
+pub fn has_only_audit_options(arguments: [Text]) -> Bool {
+  arguments.all(
+    word => not word.starts_with("--") or word.cut('=').0 is "--audit" | "--round" | "--"
+  )
 }
 
 pub fn Options.scenario(self) -> Scenario {

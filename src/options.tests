@@ -43,6 +43,7 @@ test "each option goes to its own part of the scenario" {
     tactic: :scatter,
     round: none,
     record: none,
+    audit: none,
   }
 
   partitions: List<Partition> = [
