@@ -1,4 +1,11 @@
-import ./fixtures { log_of }
+import random
+import ./committee { Voter }
+import ./fixtures { committee_of, log_of, parse_log }
+import ./log_format { format_log }
+import ./network { Conditions, Partition }
+import ./plain_audit { PlainLog, random_log }
+import ./report { describe_audit }
+import ./simulation { Scenario, Tactic, run }
 
 fn audit_of(weights: Str, entries: Str) -> Audit { Audit.of(log_of(weights, entries)) }
 
@@ -46,4 +53,73 @@ test "a conflict names the two lowest finalized children at the first fork" {
   )
 
   expect audit.conflict() == (3, 6)
+}
+
+fn PlainLog.vote_log(self) -> VoteLog { VoteLog(committee_of(@weights), @blocks, @votes) }
+
+test "an audit matches a plain reading of the rules" {
+  set_time_limit(120s)
+  var conflict_count = 0, unfounded_count = 0, innocent_count = 0
+  for seed in 0..5000 {
+    plain = random_log(seed)
+    audit = Audit.of(plain.vote_log())
+    expect audit.finalized == plain.finalized()
+    expect audit.offenses == List.filled_by(plain.weights.size, voter => plain.offense(voter))
+
+    parents = audit.finalized.map((id, _) => audit.view.tree.parent(id))
+    expect (audit.conflict() is not none) == (Set.of(parents).size < parents.size)
+    if audit.conflict() is not none {
+      expect 3 * audit.blamed_weight() >= plain.weights.sum()
+      conflict_count += 1
+    }
+
+    unfounded_count += audit.offenses.count(offense => offense is some(:unfounded(_, _)))
+    innocent_count += audit.offenses.count(offense => offense is none)
+  }
+
+  expect conflict_count > 500 and unfounded_count > 500 and innocent_count > 500
+}
+
+test "reordering or repeating a log's lines doesn't change its audit" (seed: Int) {
+  text = format_log(random_log(seed).vote_log())
+  lines = text.lines()
+  var rng = random.new(seed)
+  var entries = lines[1..].flat_map(line => List.filled(rng.between(1, 3), line))
+  rng.shuffle(edit entries)
+  expect describe_audit(Audit.of(parse_log("{lines[0]}\n{entries.join("\n")}")), none)
+    == describe_audit(Audit.of(parse_log(text)), none)
+}
+
+test "the audit of a recorded run blames only liars, and finalizes all that the run did" (
+  lies: [Bool; 6],
+  tactic: Tactic,
+  heals: u8,
+  is_lossy: Bool,
+  seed: Int,
+) {
+  set_time_limit(120s)
+  liars: List<Voter> = [1, 2, 3, 4, 5, 6]
+  partition = Partition { begins: 20, heals, groups: [Set.of([0, 2]), Set.of([1, 3])] }
+  simulation = run(Scenario {
+    committee: committee_of([1, 1, 1, 1, 2, 2, 3]),
+    conditions: Conditions {
+      max_delay: 3,
+      loss: if is_lossy { 20 } else { 0 },
+      partitions: [partition],
+    },
+    ticks: 200,
+    block_interval: 3,
+    forks: 50,
+    seed,
+    double_voters: liars.filter(voter => lies[voter - 1]),
+    tactic,
+  })
+
+  cluster = simulation.cluster
+  audit = Audit.of(parse_log(format_log(VoteLog.of(cluster.world))))
+  expect cluster.nodes.all((voter, _) => audit.offenses[voter] is none)
+  expect simulation.settled.all((id, _) => audit.finalized.has(id))
+  expect audit.conflict() is not none or cluster.conflict() is none
+  expect audit.view.tree == cluster.world.tree
+  expect audit.waiting_count == 0 and audit.missing.is_empty()
 }
