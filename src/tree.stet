@@ -114,9 +114,8 @@ pub fn Tree.rewind(self, id: BlockId, limit: BlockId) -> BlockId {
   claim every ancestor in 0..=limit { @descends(result, ancestor) == @descends(id, ancestor) }
 
   var at = id
-  while at > limit and @parent(at) is some(parent) {
-    shortcut = @shortcuts[at].to
-    at = if shortcut > limit { shortcut } else { parent }
+  while at > limit and @shortcuts.get(at) is some(shortcut) {
+    at = if shortcut.to >= limit { shortcut.to } else { @parents[at] }
   }
 
   at
@@ -125,10 +124,17 @@ pub fn Tree.rewind(self, id: BlockId, limit: BlockId) -> BlockId {
 // The deepest block on the path to `id` that passes a test, or else genesis. If a block passes, all
 // its ancestors have to.
 pub fn Tree.deepest_where(self, id: BlockId, passes: fn(BlockId) -> Bool) -> BlockId {
+  if passes(id) { return id }
   var at = id
-  while @parent(at) is some(parent) and not passes(at) {
+  while @parent(at) is some(parent) {
     shortcut = @shortcuts[at].to
-    at = if shortcut == parent or passes(shortcut) { parent } else { shortcut }
+    if shortcut != parent and not passes(shortcut) {
+      at = shortcut
+    } else if passes(parent) {
+      return parent
+    } else {
+      at = parent
+    }
   }
 
   at
