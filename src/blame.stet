@@ -26,6 +26,8 @@ fn blame_double_votes(edit offenses: List<Offense?>, view: View, poll: Poll) {
 }
 
 fn blame_unfounded_votes(edit offenses: List<Offense?>, view: View, leaves: [BlockId], poll: Poll) {
+  proved require view.tree.are_leaves(leaves)
+
   // An unfounded vote can take a long search, so a voter who's already blamed is left out.
   ballots = view.ballots(poll)
   var blocks = Set<BlockId>()
@@ -48,6 +50,8 @@ fn unfounded_among(
   poll: Poll,
   blocks: Set<BlockId>,
 ) -> Set<BlockId> {
+  proved require view.tree.are_leaves(leaves)
+
   var unfounded = if poll.round == 1 {
     Set<BlockId>()
   } else {
@@ -71,6 +75,8 @@ fn not_building_on(
   round: Round,
   take blocks: Set<BlockId>,
 ) -> Set<BlockId> {
+  proved require view.tree.are_leaves(leaves)
+
   // If the precommits stop at a block, they stop at its descendants too, and those give the same
   // estimate. So of each backed branch, only the tip has to be tried.
   backing = backing_of(view, Poll { round, step: :prevote })

@@ -8,7 +8,7 @@ pub spec fn double_weight(view: View, poll: Poll) -> Int {
 }
 
 // The block is on the path to some vote that isn't a double vote.
-spec fn is_voted_for(view: View, poll: Poll, block: BlockId) -> Bool {
+pub spec fn is_voted_for(view: View, poll: Poll, block: BlockId) -> Bool {
   any voter in 0..view.committee.weights.size {
     view.ballot(poll, voter) is :single(tip) and view.tree.descends(tip, block)
   }
@@ -223,7 +223,47 @@ pub fn deepest_possible(view: View, poll: Poll, start: BlockId) -> BlockId {
     if block > result and view.tree.descends(start, block) { rules_out(view, poll, block) }
   }
 
-  view.tree.deepest_where(start, block => not is_ruled_out(view, poll, block))
+  found = view.tree.deepest_where(start, block => not is_ruled_out(view, poll, block))
+  prove every block: BlockId {
+    if block > found and view.tree.descends(start, block) { rules_out(view, poll, block) }
+  } by {
+    view.tree.is_rooted(start)
+    view.tree.ancestors_line_up(start, block, genesis)
+    if rules_out(view, poll, found) { descendants_are_ruled_out(view, poll, found, block) }
+    prove every child: BlockId {
+      if view.tree.parent(child) == found
+          and view.tree.descends(start, child)
+          and rules_out(view, poll, child) {
+        rules_out(view, poll, block)
+      }
+    } by {
+      view.tree.passes_through_child(start, child, block)
+      descendants_are_ruled_out(view, poll, child, block)
+    }
+  }
+
+  found
+}
+
+pub proof fn descendants_are_ruled_out(
+  view: View,
+  poll: Poll,
+  block: BlockId,
+  descendant: BlockId,
+) {
+  require view.tree.descends(descendant, block)
+  claim if rules_out(view, poll, block) { rules_out(view, poll, descendant) }
+
+  prove every tip: BlockId {
+    if view.tree.descends(tip, descendant) { view.tree.descends(tip, block) }
+  } by {
+    view.tree.descent_is_transitive(tip, descendant, block)
+  }
+
+  view.committee.more_voters_weigh_more(
+    voter => opposes(view.ballot(poll, voter), view.tree, block),
+    voter => opposes(view.ballot(poll, voter), view.tree, descendant),
+  )
 }
 
 // The tips are a poll's ballots, each moved back to its first ancestor that's no newer than

@@ -24,6 +24,18 @@ pub type Tree {
     every id in ids { @parents.get(id) == parent }
   }
   claim every id, parent in @parents { @children.get(parent) is some(ids) and ids.has(id) }
+  claim every id: BlockId { @shortcuts.has(id) == @parents.has(id) }
+  claim every id, shortcut in @shortcuts {
+    1 <= shortcut.length <= id - shortcut.to
+      and @parents.get(id) is some(parent)
+      and (shortcut.to == parent or joins_two(@shortcuts, parent, shortcut.to))
+  }
+
+spec fn joins_two(shortcuts: Map<BlockId, Shortcut>, start: BlockId, end: BlockId) -> Bool {
+  shortcuts.get(start) is some(first)
+    and shortcuts.get(first.to) is some(second)
+    and second.to == end
+}
 
 pub fn Tree.new() -> Tree {
   claim every id: BlockId { result.parent(id) is none }
@@ -54,8 +66,48 @@ pub fn Tree.children_of(self, id: BlockId) -> [BlockId] {
 
 // The blocks that have no children, oldest first.
 pub fn Tree.leaves(self) -> List<BlockId> {
+  claim @are_leaves(result)
+
   ids = [genesis] + @parents.keys().sorted()
-  ids.filter(id => @children_of(id).is_empty())
+  leaves = ids.filter(id => @children_of(id).is_empty())
+  prove every id: BlockId {
+    if @has(id) { @leads_to(leaves, id) }
+  } by {
+    @every_branch_ends(leaves, id)
+  }
+
+  leaves
+}
+
+// The block is on the path to one of the tips.
+pub spec fn Tree.leads_to(self, tips: [BlockId], id: BlockId) -> Bool {
+  any tip in tips { @descends(tip, id) }
+}
+
+// The tips are known, and their paths have every known block.
+pub spec fn Tree.are_leaves(self, tips: [BlockId]) -> Bool {
+  every tip in tips { @has(tip) } and every id: BlockId {
+    if @has(id) { @leads_to(tips, id) }
+  }
+}
+
+proof fn Tree.every_branch_ends(self, leaves: [BlockId], id: BlockId) {
+  require @has(id),
+    every each: BlockId {
+      if @has(each) and @children_of(each).is_empty() { leaves.has(each) }
+    }
+
+  decreases Int.max_value() - id
+  claim @leads_to(leaves, id)
+
+  if @children_of(id).first() is some(child) {
+    @every_branch_ends(leaves, child)
+    prove every tip in leaves {
+      if @descends(tip, child) { @descends(tip, id) }
+    } by {
+      @descent_is_transitive(tip, child, id)
+    }
+  }
 }
 
 // Whether `ancestor` is on the path from genesis to `id`. A block descends from itself.
@@ -91,19 +143,19 @@ pub fn Tree.add(edit self, block: Block) {
   }
 
   if not @can_add(block) { return }
-  @shortcuts[block.id] = @shortcut_through(block.parent)
+  @shortcuts[block.id] = @shortcut_for(block)
   @parents[block.id] = block.parent
   @children.get_or_insert(block.parent, []).push(block.id)
 }
 
 // Two shortcuts of one length join to make the next, as in Myers's random-access stack.
-fn Tree.shortcut_through(self, parent: BlockId) -> Shortcut {
-  if @shortcuts.get(parent) is some(first)
+fn Tree.shortcut_for(self, block: Block) -> Shortcut {
+  if @shortcuts.get(block.parent) is some(first)
       and @shortcuts.get(first.to) is some(second)
       and first.length == second.length {
     Shortcut { to: second.to, length: 2 * first.length + 1 }
   } else {
-    Shortcut { to: parent, length: 1 }
+    Shortcut { to: block.parent, length: 1 }
   }
 }
 
@@ -115,6 +167,16 @@ pub fn Tree.rewind(self, id: BlockId, limit: BlockId) -> BlockId {
 
   var at = id
   while at > limit and @shortcuts.get(at) is some(shortcut) {
+    proof @shortcut_is_an_ancestor(at)
+    proof @descent_is_transitive(id, at, shortcut.to)
+    proof @descent_is_transitive(id, at, @parents[at])
+    prove every ancestor in 0..=shortcut.to {
+      @descends(shortcut.to, ancestor) == @descends(at, ancestor)
+    } by {
+      @descent_is_transitive(at, shortcut.to, ancestor)
+      @ancestors_line_up(at, shortcut.to, ancestor)
+    }
+
     at = if shortcut.to >= limit { shortcut.to } else { @parents[at] }
   }
 
@@ -124,10 +186,23 @@ pub fn Tree.rewind(self, id: BlockId, limit: BlockId) -> BlockId {
 // The deepest block on the path to `id` that passes a test, or else genesis. If a block passes, all
 // its ancestors have to.
 pub fn Tree.deepest_where(self, id: BlockId, passes: fn(BlockId) -> Bool) -> BlockId {
+  proved require @has(id)
+  claim @descends(id, result) and @has(result) and (result == genesis or passes(result))
+
+  // If it passes, the next block toward `id` doesn't.
+  claim result == id or not passes(result) or any child: BlockId {
+    @parent(child) == result and @descends(id, child) and not passes(child)
+  }
+
   if passes(id) { return id }
   var at = id
   while @parent(at) is some(parent) {
+    invariant @descends(id, at) and @has(at) and not passes(at)
+
     shortcut = @shortcuts[at].to
+    proof @shortcut_is_an_ancestor(at)
+    proof @descent_is_transitive(id, at, shortcut)
+    proof @descent_is_transitive(id, at, parent)
     if shortcut != parent and not passes(shortcut) {
       at = shortcut
     } else if passes(parent) {
@@ -268,6 +343,25 @@ pub fn Tree.ancestry(self, wanted: [BlockId], known: BlockId) -> List<Block> {
   }
 
   found.keys().sorted_by(block => block.id)
+}
+
+proof fn Tree.shortcut_is_an_ancestor(self, id: BlockId) {
+  decreases id
+  claim if @shortcuts.get(id) is some(shortcut) { @descends(id, shortcut.to) and @has(shortcut.to) }
+
+  if @parent(id) is some(parent) and @shortcuts.get(parent) is some(first) {
+    @shortcut_is_an_ancestor(parent)
+    @shortcut_is_an_ancestor(first.to)
+    @descent_is_transitive(parent, first.to, @shortcuts[id].to)
+  }
+}
+
+// On one path, every block that's past the child's parent descends from the child.
+pub proof fn Tree.passes_through_child(self, id: BlockId, child: BlockId, block: BlockId) {
+  require @descends(id, child), @descends(id, block)
+  claim if @parent(child) is some(parent) and block > parent { @descends(block, child) }
+
+  @ancestors_line_up(id, child, block)
 }
 
 pub proof fn Tree.descent_is_transitive(self, a: BlockId, b: BlockId, c: BlockId) {
