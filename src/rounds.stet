@@ -245,12 +245,7 @@ pub fn deepest_possible(view: View, poll: Poll, start: BlockId) -> BlockId {
   found
 }
 
-pub proof fn descendants_are_ruled_out(
-  view: View,
-  poll: Poll,
-  block: BlockId,
-  descendant: BlockId,
-) {
+proof fn descendants_are_ruled_out(view: View, poll: Poll, block: BlockId, descendant: BlockId) {
   require view.tree.descends(descendant, block)
   claim if rules_out(view, poll, block) { rules_out(view, poll, descendant) }
 

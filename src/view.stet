@@ -8,6 +8,10 @@ pub type Step = prevote | precommit
 // One of a round's two votes.
 pub data Poll { round: Round, step: Step }
 
+pub spec fn Poll.is_before(self, other: Poll) -> Bool {
+  @round < other.round or (@round == other.round and @step is :prevote and other.step is :precommit)
+}
+
 pub data Vote { poll: Poll, voter: Voter, block: BlockId }
 
 // What one voter was seen to do in one poll. Two votes prove that it's dishonest, and a third would
@@ -105,9 +109,39 @@ pub spec fn View.has_counted(self, vote: Vote) -> Bool {
 
 // The rounds that have a counted vote, earliest first.
 pub fn View.rounds(self) -> List<Round> {
+  claim every at in 0..result.size {
+    every later in at + 1..result.size { result[at] < result[later] }
+  }
+
+  claim every poll: Poll, voter: Voter { @ballot(poll, voter) is :absent or result.has(poll.round) }
+
   var rounds = @polls.map((poll, _) => poll.round).sorted()
   rounds.dedup()
   rounds
+}
+
+// Both polls of each of those rounds, earliest first.
+pub fn View.ordered_polls(self) -> List<Poll> {
+  claim every at in 0..result.size {
+    every later in at + 1..result.size { result[at].is_before(result[later]) }
+  }
+
+  claim every poll: Poll, voter: Voter { @ballot(poll, voter) is :absent or result.has(poll) }
+
+  var polls = List<Poll>()
+  rounds = @rounds()
+  for done, round in rounds {
+    invariant every at in 0..polls.size {
+      every later in at + 1..polls.size { polls[at].is_before(polls[later]) }
+    }
+
+    invariant every poll: Poll { polls.has(poll) == rounds[..done].has(poll.round) }
+
+    polls.push(Poll { round, step: :prevote })
+    polls.push(Poll { round, step: :precommit })
+  }
+
+  polls
 }
 
 pub fn View.votes_in(self, round: Round) -> List<Vote> {
