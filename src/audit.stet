@@ -1,7 +1,8 @@
 // What a log shows: which blocks are finalized, whether they conflict, and who is to blame.
 import ./backing { backing_of }
-import ./blame { Offense, find_offenses }
-import ./tree { BlockId, genesis }
+import ./blame { Offense, find_offenses, is_first_offense }
+import ./node { Finality, is_final }
+import ./tree { BlockId, Tree, genesis }
 import ./view { Poll, Round, View }
 import ./vote_log { VoteLog }
 
@@ -11,6 +12,31 @@ pub type Audit {
   pub readonly offenses: List<Offense?>,        // In the committee's order.
   pub readonly waiting_count: Size,
   pub readonly missing: List<BlockId>,
+}
+  claim @offenses.size == @view.committee.weights.size
+  claim every voter, offense in @offenses { is_first_offense(@view, voter, offense) }
+  claim has_only_final_blocks(@view, @finalized) and has_parents(@view.tree, @finalized)
+  claim every round: Round { has_taken_round(@view, @finalized, round) }
+
+spec fn has_only_final_blocks(view: View, finalized: Map<BlockId, Round>) -> Bool {
+  every block, round in finalized {
+    block != genesis and is_final(view, Finality { block, round })
+  }
+}
+
+// Each block that the round finalizes is listed, with that round or an earlier one.
+spec fn has_taken_round(view: View, finalized: Map<BlockId, Round>, round: Round) -> Bool {
+  every block: BlockId {
+    if block != genesis and is_final(view, Finality { block, round }) {
+      finalized.get(block) is some(earliest) and earliest <= round
+    }
+  }
+}
+
+spec fn has_parents(tree: Tree, finalized: Map<BlockId, Round>) -> Bool {
+  every block, _ in finalized {
+    tree.parent(block) is some(parent) and (parent == genesis or finalized.has(parent))
+  }
 }
 
 pub fn Audit.of(log: VoteLog) -> Audit {
@@ -22,12 +48,30 @@ pub fn Audit.of(log: VoteLog) -> Audit {
 }
 
 fn find_finalized(view: View) -> Map<BlockId, Round> {
+  claim has_only_final_blocks(view, result) and has_parents(view.tree, result)
+  claim every round: Round { has_taken_round(view, result, round) }
+
   var finalized = Map<BlockId, Round>()
-  for round in view.rounds() {
-    match backing_of(view, Poll { round, step: :precommit }) {
-      :paths_to(tips) => for tip in tips { finalize_path(edit finalized, view, tip, round) }
+  rounds = view.rounds()
+  prove every round: Round, block: BlockId {
+    if not rounds.has(round) { not view.backs(Poll { round, step: :precommit }, block) }
+  } by {
+    view.committee.more_voters_weigh_more(
+      voter => view.ballot(Poll { round, step: :precommit }, voter).supports(view.tree, block),
+      _ => false,
+    )
+  }
+
+  for at, round in rounds {
+    invariant has_only_final_blocks(view, finalized) and has_parents(view.tree, finalized)
+    invariant every _, earliest in finalized { rounds[..at].has(earliest) }
+    invariant every each in rounds[..at] { has_taken_round(view, finalized, each) }
+
+    precommits = Poll { round, step: :precommit }
+    match backing_of(view, precommits) {
+      :paths_to(tips) => finalize_paths(edit finalized, view, tips, round)
       :every_block => {
-        for block in view.tree.blocks() { finalize_path(edit finalized, view, block.id, round) }
+        finalize_paths(edit finalized, view, view.tree.leaves(), round)
         break
       }
     }
@@ -36,26 +80,159 @@ fn find_finalized(view: View) -> Map<BlockId, Round> {
   finalized
 }
 
-fn finalize_path(edit finalized: Map<BlockId, Round>, view: View, tip: BlockId, round: Round) {
-  var at = tip
-  while view.tree.parent(at) is some(parent) and not finalized.has(at) {
-    finalized[at] = round
-    at = parent
+fn finalize_paths(edit finalized: Map<BlockId, Round>, view: View, tips: [BlockId], round: Round) {
+  proved require has_only_final_blocks(view, finalized), has_parents(view.tree, finalized)
+  proved require every block in tips { is_final(view, Finality { block, round }) }
+  claim has_only_final_blocks(view, finalized) and has_parents(view.tree, finalized)
+  claim every block: BlockId {
+    finalized.get(block)
+      == if block != genesis and view.tree.leads_to(tips, block) {
+        (old finalized).get(block) else round
+      } else {
+        (old finalized).get(block)
+      }
+  }
+
+  for done, tip in tips {
+    invariant has_only_final_blocks(view, finalized) and has_parents(view.tree, finalized)
+    invariant every block: BlockId {
+      finalized.get(block)
+        == if block != genesis and view.tree.leads_to(tips[..done], block) {
+          (old finalized).get(block) else round
+        } else {
+          (old finalized).get(block)
+        }
+    }
+
+    prove every block: BlockId {
+      if view.tree.descends(tip, block) { is_final(view, Finality { block, round }) }
+    } by {
+      view.tree.ancestors_are_known(tip, block)
+      view.ancestors_have_the_support(Poll { round, step: :precommit }, tip, block)
+    }
+
+    finalize_path(edit finalized, view.tree, tip, round)
   }
 }
 
+fn finalize_path(edit finalized: Map<BlockId, Round>, tree: Tree, tip: BlockId, round: Round) {
+  proved require has_parents(tree, finalized), tree.has(tip)
+  claim has_parents(tree, finalized)
+  claim every block: BlockId {
+    finalized.get(block)
+      == if block != genesis and tree.descends(tip, block) {
+        (old finalized).get(block) else round
+      } else {
+        (old finalized).get(block)
+      }
+  }
+
+  var at = tip
+  while tree.parent(at) is some(parent) and not finalized.has(at) {
+    invariant tree.has(at)
+      and every block in 0..=at { tree.descends(tip, block) == tree.descends(at, block) }
+    invariant every block: BlockId {
+      finalized.get(block)
+        == if block > at and tree.descends(tip, block) {
+          (old finalized).get(block) else round
+        } else {
+          (old finalized).get(block)
+        }
+    }
+
+    invariant every block, _ in finalized {
+      tree.parent(block) is some(above)
+        and (above == genesis or above == at or finalized.has(above))
+    }
+
+    finalized[at] = round
+    at = parent
+  }
+
+  prove every block: BlockId {
+    if block != genesis and tree.descends(at, block) { (old finalized).has(block) }
+  } by {
+    ancestors_are_listed(tree, old finalized, at, block)
+  }
+}
+
+proof fn ancestors_are_listed(
+  tree: Tree,
+  finalized: Map<BlockId, Round>,
+  id: BlockId,
+  ancestor: BlockId,
+) {
+  require has_parents(tree, finalized)
+  decreases id
+  claim if finalized.has(id) and tree.descends(id, ancestor) {
+    ancestor == genesis or finalized.has(ancestor)
+  }
+
+  if tree.parent(id) is some(parent) { ancestors_are_listed(tree, finalized, parent, ancestor) }
+}
+
 pub fn Audit.blamed_weight(self) -> Int {
+  claim result == @view.committee.weight_of(voter => @offenses.get(voter) is some(some(_)))
+
   @view.committee.weigh(voter => @offenses[voter] is not none)
 }
 
 // The two lowest finalized children at the first fork among the finalized blocks.
 pub fn Audit.conflict(self) -> (BlockId, BlockId)? {
-  var at = genesis
-  loop {
-    match @view.tree.children_of(at).filter(child => @finalized.has(child)).sorted() {
-      [] => return none
-      [only] => at = only
-      [first, second, ..] => return (first, second)
+  claim if result is some((a, b)) {
+    @finalized.has(a) and @finalized.has(b) and not @view.tree.on_one_path(a, b)
+  } else {
+    every a, _ in @finalized {
+      every b, _ in @finalized { @view.tree.on_one_path(a, b) }
     }
+  }
+
+  tree = @view.tree
+  var at = genesis
+  prove every id, _ in @finalized { tree.descends(id, genesis) } by { tree.is_rooted(id) }
+  loop {
+    invariant every id, _ in @finalized { tree.on_one_path(id, at) }
+
+    children = tree.children_of(at).filter(child => @finalized.has(child))
+    prove every id, _ in @finalized {
+      if id != at and tree.descends(id, at) {
+        any child in children { tree.descends(id, child) }
+      }
+    } by {
+      leaves_by_a_listed_child(tree, @finalized, id, at)
+    }
+
+    first = children.min() else {
+      prove every a, _ in @finalized {
+        every b, _ in @finalized { tree.on_one_path(a, b) }
+      } by {
+        tree.ancestors_line_up(at, a, b)
+      }
+
+      return none
+    }
+
+    if children.filter(child => child != first).min() is some(second) { return (first, second) }
+    at = first
+  }
+}
+
+proof fn leaves_by_a_listed_child(
+  tree: Tree,
+  finalized: Map<BlockId, Round>,
+  id: BlockId,
+  ancestor: BlockId,
+) {
+  require has_parents(tree, finalized),
+    finalized.has(id),
+    id != ancestor,
+    tree.descends(id, ancestor)
+  decreases id
+  claim any child: BlockId {
+    tree.parent(child) == ancestor and finalized.has(child) and tree.descends(id, child)
+  }
+
+  if tree.parent(id) is some(parent) and parent != ancestor {
+    leaves_by_a_listed_child(tree, finalized, parent, ancestor)
   }
 }
