@@ -40,6 +40,8 @@ spec fn has_parents(tree: Tree, finalized: Map<BlockId, Round>) -> Bool {
 }
 
 pub fn Audit.of(log: VoteLog) -> Audit {
+  claim log.is_shown_by(result.view)
+
   view = log.view()
   finalized = find_finalized(view)
   offenses = find_offenses(view)

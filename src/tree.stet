@@ -53,7 +53,11 @@ pub fn Tree.parent(self, id: BlockId) -> BlockId? {
 pub fn Tree.has(self, id: BlockId) -> Bool { id == genesis or @parents.has(id) }
 
 // Every block but genesis.
-pub fn Tree.blocks(self) -> List<Block> { @parents.map((id, parent) => Block { id, parent }) }
+pub fn Tree.blocks(self) -> List<Block> {
+  claim every block: Block { result.has(block) == (@parent(block.id) == block.parent) }
+
+  @parents.map((id, parent) => Block { id, parent })
+}
 
 pub fn Tree.children_of(self, id: BlockId) -> [BlockId] {
   claim every child in result { @parent(child) == id }
