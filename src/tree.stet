@@ -10,31 +10,27 @@ pub data Block { id: BlockId, parent: BlockId } where parent < id
 
 pub Block is Ordered
 
-// An ancestor that's `length` blocks up. Searches take these to cross a long branch in about log n
-// steps.
-data Shortcut { to: BlockId, length: Int }
+// A block's parent, and an ancestor that's `length` blocks up. Searches take those shortcuts to
+// cross a long branch in about log n steps.
+data Link { parent: BlockId, shortcut: BlockId, length: Int }
 
-pub type Tree {
-  parents: Map<BlockId, BlockId> = Map(),
-  shortcuts: Map<BlockId, Shortcut> = Map(),
-  children: Map<BlockId, List<BlockId>> = Map(),
-}
-  claim every id, parent in @parents { parent < id and (parent == genesis or @parents.has(parent)) }
+pub type Tree { links: Map<BlockId, Link> = Map(), children: Map<BlockId, List<BlockId>> = Map() }
+  claim every id, link in @links {
+    link.parent < id and (link.parent == genesis or @links.has(link.parent))
+  }
   claim every parent, ids in @children {
-    every id in ids { @parents.get(id) == parent }
+    every id in ids { @links.get(id) is some(link) and link.parent == parent }
   }
-  claim every id, parent in @parents { @children.get(parent) is some(ids) and ids.has(id) }
-  claim every id: BlockId { @shortcuts.has(id) == @parents.has(id) }
-  claim every id, shortcut in @shortcuts {
-    1 <= shortcut.length <= id - shortcut.to
-      and @parents.get(id) is some(parent)
-      and (shortcut.to == parent or joins_two(@shortcuts, parent, shortcut.to))
+  claim every id, link in @links { @children.get(link.parent) is some(ids) and ids.has(id) }
+  claim every id, link in @links {
+    1 <= link.length <= id - link.shortcut
+      and (link.shortcut == link.parent or joins_two(@links, link))
   }
 
-spec fn joins_two(shortcuts: Map<BlockId, Shortcut>, start: BlockId, end: BlockId) -> Bool {
-  shortcuts.get(start) is some(first)
-    and shortcuts.get(first.to) is some(second)
-    and second.to == end
+spec fn joins_two(links: Map<BlockId, Link>, link: Link) -> Bool {
+  links.get(link.parent) is some(first)
+    and links.get(first.shortcut) is some(second)
+    and second.shortcut == link.shortcut
 }
 
 pub fn Tree.new() -> Tree {
@@ -47,16 +43,16 @@ pub fn Tree.new() -> Tree {
 pub fn Tree.parent(self, id: BlockId) -> BlockId? {
   claim if result is some(parent) { parent < id and @has(parent) }
 
-  @parents.get(id)
+  @links.get(id)?.parent
 }
 
-pub fn Tree.has(self, id: BlockId) -> Bool { id == genesis or @parents.has(id) }
+pub fn Tree.has(self, id: BlockId) -> Bool { id == genesis or @links.has(id) }
 
 // Every block but genesis.
 pub fn Tree.blocks(self) -> List<Block> {
   claim every block: Block { result.has(block) == (@parent(block.id) == block.parent) }
 
-  @parents.map((id, parent) => Block { id, parent })
+  @links.map((id, link) => Block { id, parent: link.parent })
 }
 
 pub fn Tree.children_of(self, id: BlockId) -> [BlockId] {
@@ -72,7 +68,7 @@ pub fn Tree.children_of(self, id: BlockId) -> [BlockId] {
 pub fn Tree.leaves(self) -> List<BlockId> {
   claim @are_leaves(result)
 
-  ids = [genesis] + @parents.keys().sorted()
+  ids = [genesis] + @links.keys().sorted()
   leaves = ids.filter(id => @children_of(id).is_empty())
   prove every id: BlockId {
     if @has(id) { @leads_to(leaves, id) }
@@ -147,19 +143,19 @@ pub fn Tree.add(edit self, block: Block) {
   }
 
   if not @can_add(block) { return }
-  @shortcuts[block.id] = @shortcut_for(block)
-  @parents[block.id] = block.parent
+  @links[block.id] = @link_for(block)
   @children.get_or_insert(block.parent, []).push(block.id)
 }
 
 // Two shortcuts of one length join to make the next, as in Myers's random-access stack.
-fn Tree.shortcut_for(self, block: Block) -> Shortcut {
-  if @shortcuts.get(block.parent) is some(first)
-      and @shortcuts.get(first.to) is some(second)
+fn Tree.link_for(self, block: Block) -> Link {
+  parent = block.parent
+  if @links.get(parent) is some(first)
+      and @links.get(first.shortcut) is some(second)
       and first.length == second.length {
-    Shortcut { to: second.to, length: 2 * first.length + 1 }
+    Link { parent, shortcut: second.shortcut, length: 2 * first.length + 1 }
   } else {
-    Shortcut { to: block.parent, length: 1 }
+    Link { parent, shortcut: parent, length: 1 }
   }
 }
 
@@ -170,18 +166,18 @@ pub fn Tree.rewind(self, id: BlockId, limit: BlockId) -> BlockId {
   claim every ancestor in 0..=limit { @descends(result, ancestor) == @descends(id, ancestor) }
 
   var at = id
-  while at > limit and @shortcuts.get(at) is some(shortcut) {
+  while at > limit and @links.get(at) is some(link) {
     proof @shortcut_is_an_ancestor(at)
-    proof @descent_is_transitive(id, at, shortcut.to)
-    proof @descent_is_transitive(id, at, @parents[at])
-    prove every ancestor in 0..=shortcut.to {
-      @descends(shortcut.to, ancestor) == @descends(at, ancestor)
+    proof @descent_is_transitive(id, at, link.shortcut)
+    proof @descent_is_transitive(id, at, link.parent)
+    prove every ancestor in 0..=link.shortcut {
+      @descends(link.shortcut, ancestor) == @descends(at, ancestor)
     } by {
-      @descent_is_transitive(at, shortcut.to, ancestor)
-      @ancestors_line_up(at, shortcut.to, ancestor)
+      @descent_is_transitive(at, link.shortcut, ancestor)
+      @ancestors_line_up(at, link.shortcut, ancestor)
     }
 
-    at = if shortcut.to >= limit { shortcut.to } else { @parents[at] }
+    at = if link.shortcut >= limit { link.shortcut } else { link.parent }
   }
 
   at
@@ -203,7 +199,7 @@ pub fn Tree.deepest_where(self, id: BlockId, passes: fn(BlockId) -> Bool) -> Blo
   while @parent(at) is some(parent) {
     invariant @descends(id, at) and @has(at) and not passes(at)
 
-    shortcut = @shortcuts[at].to
+    shortcut = @links[at].shortcut
     proof @shortcut_is_an_ancestor(at)
     proof @descent_is_transitive(id, at, shortcut)
     proof @descent_is_transitive(id, at, parent)
@@ -351,12 +347,12 @@ pub fn Tree.ancestry(self, wanted: [BlockId], known: BlockId) -> List<Block> {
 
 proof fn Tree.shortcut_is_an_ancestor(self, id: BlockId) {
   decreases id
-  claim if @shortcuts.get(id) is some(shortcut) { @descends(id, shortcut.to) and @has(shortcut.to) }
+  claim if @links.get(id) is some(link) { @descends(id, link.shortcut) and @has(link.shortcut) }
 
-  if @parent(id) is some(parent) and @shortcuts.get(parent) is some(first) {
+  if @parent(id) is some(parent) and @links.get(parent) is some(first) {
     @shortcut_is_an_ancestor(parent)
-    @shortcut_is_an_ancestor(first.to)
-    @descent_is_transitive(parent, first.to, @shortcuts[id].to)
+    @shortcut_is_an_ancestor(first.shortcut)
+    @descent_is_transitive(parent, first.shortcut, @links[id].shortcut)
   }
 }
 
