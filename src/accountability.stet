@@ -87,16 +87,10 @@ proof fn same_ballot(world: View, log: VoteLog, view: View, poll: Poll, voter: V
     if world.has_counted(Vote { poll, voter, block }) { view.ballot(poll, voter).covers(block) }
   } by {
     same_parent(world, log, view, block)
-    prove log.votes.has(Vote { poll, voter, block })
   }
 
-  match world.ballot(poll, voter) {
-    :absent => {}
-    :single(block) => prove world.has_counted(Vote { poll, voter, block })
-    :double(first, second) => {
-      prove world.has_counted(Vote { poll, voter, block: first })
-      prove world.has_counted(Vote { poll, voter, block: second })
-    }
+  if world.ballot(poll, voter) is :single(block) {
+    prove world.has_counted(Vote { poll, voter, block })
   }
 
   match view.ballot(poll, voter) {
@@ -116,12 +110,9 @@ pub proof fn a_conflict_blames_a_third(audit: Audit) {
 
   view = audit.view
   blamed = blamed_voters(audit, audit.offenses.size)
-  prove view.committee.weight_of(voter => blamed.has(voter)) == audit.blamed_weight()
-  prove is_lawful(view, blamed) by {
-    prove every poll: Poll, voter: Voter {
-      blamed.has(voter) or offense_in(view, poll, voter) is none
-    }
-  }
+
+  // The log is a lawful world if the blamed voters are taken as the dishonest ones.
+  prove is_lawful(view, blamed)
 
   if audit.conflict() is some((a, b)) and 3 * audit.blamed_weight() < view.committee.total {
     final_blocks_line_up(

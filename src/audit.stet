@@ -96,7 +96,6 @@ fn finalize_paths(edit finalized: Map<BlockId, Round>, view: View, tips: [BlockI
   }
 
   for done, tip in tips {
-    invariant has_only_final_blocks(view, finalized) and has_parents(view.tree, finalized)
     invariant every block: BlockId {
       finalized.get(block)
         == if block != genesis and view.tree.leads_to(tips[..done], block) {

@@ -31,12 +31,7 @@ pub fn backing_of(view: View, poll: Poll) -> Backing {
   doubles = view.committee.weigh(voter => ballots[voter] is :double(_, _))
   prove doubles == double_weight(view, poll)
   if doubles >= view.committee.threshold() {
-    prove every block: BlockId { view.backs(poll, block) } by {
-      view.committee.more_voters_weigh_more(
-        voter => view.ballot(poll, voter) is :double(_, _),
-        voter => view.ballot(poll, voter).supports(view.tree, block),
-      )
-    }
+    prove every block: BlockId { view.backs(poll, block) }
 
     return :every_block
   }
@@ -67,8 +62,6 @@ pub fn backing_of(view: View, poll: Poll) -> Backing {
     if searched.first_where(other => view.tree.is_descendant(other, tip)) is some(other) {
       prove every block: BlockId {
         if view.tree.descends(tip, block) { view.tree.descends(other, block) }
-      } by {
-        view.tree.descent_is_transitive(other, tip, block)
       }
 
       continue

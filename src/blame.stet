@@ -46,7 +46,6 @@ pub fn find_offenses(view: View) -> List<Offense?> {
   polls = view.ordered_polls()
   var offenses = List<Offense?>.filled(view.committee.voter_count(), none)
   for at, poll in polls {
-    invariant offenses.size == view.committee.weights.size
     invariant every voter, offense in offenses {
       if offense is none {
         every each in polls[..at] { view.ballot(each, voter) is not :double(_, _) }
@@ -60,7 +59,6 @@ pub fn find_offenses(view: View) -> List<Offense?> {
 
   leaves = view.tree.leaves()
   for at, poll in polls {
-    invariant offenses.size == view.committee.weights.size
     invariant every voter, offense in offenses {
       if offense is none {
         every each: Poll { view.ballot(each, voter) is not :double(_, _) }
@@ -248,7 +246,6 @@ proof fn deeper_tip_founds_it_too(
   claim is_founded_by(view, Poll { round, step: :precommit }, tip, vote)
 
   precommits = Poll { round, step: :precommit }
-  view.tree.ancestors_are_known(outcome.prevoted, outcome.estimate)
   view.tree.is_rooted(outcome.estimate)
   view.tree.descent_is_transitive(vote, outcome.estimate, genesis)
   if tip != outcome.prevoted {
@@ -263,9 +260,6 @@ proof fn deeper_tip_founds_it_too(
     view.tree.ancestors_line_up(tip, outcome.prevoted, block)
     if view.tree.descends(outcome.prevoted, block) {
       view.tree.ancestors_line_up(outcome.prevoted, outcome.estimate, block)
-      view.tree.descent_is_transitive(vote, outcome.estimate, block)
-    } else {
-      all_past_a_stop_is_ruled_out(view, precommits, outcome.prevoted, block)
     }
   }
 }
@@ -283,9 +277,5 @@ proof fn all_past_a_stop_is_ruled_out(view: View, poll: Poll, stop: BlockId, blo
   view.committee.more_voters_weigh_more(
     voter => goes_no_further(view.ballot(poll, voter), view.tree, stop),
     voter => opposes(view.ballot(poll, voter), view.tree, block),
-  )
-  view.committee.more_voters_weigh_more(
-    voter => opposes(view.ballot(poll, voter), view.tree, block),
-    voter => goes_no_further(view.ballot(poll, voter), view.tree, block),
   )
 }

@@ -236,7 +236,6 @@ fn Node.accept_blocks(edit self, blocks: [Block]) {
 
   for at, block in blocks {
     invariant has_taken_in(@view.tree, old @view.tree, blocks[..at])
-    invariant @view.committee == old @view.committee
     invariant every poll: Poll, voter: Voter {
       @view.ballot(poll, voter) == old @view.ballot(poll, voter)
     }

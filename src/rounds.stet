@@ -227,7 +227,6 @@ pub fn deepest_possible(view: View, poll: Poll, start: BlockId) -> BlockId {
   prove every block: BlockId {
     if block > found and view.tree.descends(start, block) { rules_out(view, poll, block) }
   } by {
-    view.tree.is_rooted(start)
     view.tree.ancestors_line_up(start, block, genesis)
     if rules_out(view, poll, found) { descendants_are_ruled_out(view, poll, found, block) }
     prove every child: BlockId {
@@ -238,7 +237,6 @@ pub fn deepest_possible(view: View, poll: Poll, start: BlockId) -> BlockId {
       }
     } by {
       view.tree.passes_through_child(start, child, block)
-      descendants_are_ruled_out(view, poll, child, block)
     }
   }
 
@@ -254,11 +252,6 @@ proof fn descendants_are_ruled_out(view: View, poll: Poll, block: BlockId, desce
   } by {
     view.tree.descent_is_transitive(tip, descendant, block)
   }
-
-  view.committee.more_voters_weigh_more(
-    voter => opposes(view.ballot(poll, voter), view.tree, block),
-    voter => opposes(view.ballot(poll, voter), view.tree, descendant),
-  )
 }
 
 // The tips are a poll's ballots, each moved back to its first ancestor that's no newer than

@@ -360,8 +360,6 @@ proof fn Tree.shortcut_is_an_ancestor(self, id: BlockId) {
 pub proof fn Tree.passes_through_child(self, id: BlockId, child: BlockId, block: BlockId) {
   require @descends(id, child), @descends(id, block)
   claim if @parent(child) is some(parent) and block > parent { @descends(block, child) }
-
-  @ancestors_line_up(id, child, block)
 }
 
 pub proof fn Tree.descent_is_transitive(self, a: BlockId, b: BlockId, c: BlockId) {

@@ -131,10 +131,6 @@ pub fn View.ordered_polls(self) -> List<Poll> {
   var polls = List<Poll>()
   rounds = @rounds()
   for done, round in rounds {
-    invariant every at in 0..polls.size {
-      every later in at + 1..polls.size { polls[at].is_before(polls[later]) }
-    }
-
     invariant every poll: Poll { polls.has(poll) == rounds[..done].has(poll.round) }
 
     polls.push(Poll { round, step: :prevote })
