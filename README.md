@@ -34,9 +34,54 @@ Build it with `stet release -o out/finality`. Here voter 2 is cut off for a whil
     out/finality --double-voters 4-6 --partition 0-100:0-1/2-3    # over a third lie, and the history splits
     out/finality --help
 
-It exits with 0 if all finalized blocks lie on one path, 1 if they don't, 2 for a wrong option, and 3 if output was lost. A closed pipe ends it quietly with 141. A run of 200,000 ticks takes about a second. Time grows with the square of the length of any node's stall: 50,000 ticks with nothing finalized take about six seconds.
+It exits with 0 if all finalized blocks lie on one path, 1 if they don't, 2 for a wrong option or log, and 3 if output was lost or a log couldn't be written. A closed pipe ends it quietly with 141. A run of 200,000 ticks takes about a second. Time grows with the square of the length of any node's stall: 50,000 ticks with nothing finalized take about six seconds.
 
-A run may have at most 1000 voters, whether they're given by `--voters` or by `--weights`, and more is a wrong option. Time and memory both grow with the square of the number of voters. Memory also grows with the length of a run, and `--ticks` has no cap for that: 1000 voters take about 370 MB for 100 ticks, and 700 MB for 300.
+A run may have at most 1000 voters, whether they're given by `--voters` or by `--weights`, and more is a wrong option. Time and memory both grow with the square of the number of voters. Memory also grows with the length of a run, and `--ticks` has no cap for that: 1000 voters take about 380 MB for 100 ticks, and 700 MB for 300.
+
+## Auditing a log
+`--record FILE` also writes a run's weights, blocks and votes to a log, with two of a double voter's votes in each step. `--audit FILE` reads a log in place of simulating, and names who broke the rules. `-` is standard input, and only `--round` may go with it.
+
+    out/finality --voters 4 --double-voters 2,3 --partition 0-100:0/1 --ticks 45 --block-interval 8 --forks 0 --seed 3 --record run.log
+    out/finality --audit run.log
+
+It draws the tree, where a finalized block shows the earliest round that finalizes it, and ends with:
+
+    voter  weight
+        0       1  is not blamed
+        1       1  is not blamed
+        2       1  cast a double prevote in round 1: #0 and #1
+        3       1  cast a double prevote in round 1: #0 and #1
+
+    Blocks: 5 known, 3 finalized.
+    Waiting votes: 0.
+    Missing blocks: none.
+    Blamed weight: 2 of 4, which is a third or more.
+    CONFLICT: #1 and #2 are both finalized.
+
+A log has these lines, apart from blank ones and those that start with `#`:
+
+    weights W,W,...
+    block NUMBER PARENT
+    prevote ROUND VOTER BLOCK
+    precommit ROUND VOTER BLOCK
+
+`weights` comes first, once, with the limits of `--weights`. The rest may come in any order, and may repeat. Genesis is 0, and has no line. A block has one parent, whose number is lower. Voters start at 0, and rounds at 1. Numbers fit in 63 bits, and may have gaps. The first line that breaks a rule is refused with its number.
+
+A block is known if the log links it to genesis. Votes for other blocks wait: they count for nothing, and get nobody blamed. The missing blocks are those that a line names but no line gives. A block is finalized if any one round has enough precommits supporting it, even if no node noticed.
+
+A voter is blamed for its earliest double vote, or else for its earliest **unfounded** one. A precommit is unfounded without enough prevotes supporting its block in its own round. Any vote after round 1 is also unfounded unless the round before has some block P where:
+- enough prevotes support P,
+- enough precommits don't go past P to a descendant, and
+- each block on P's path that the vote's path leaves out is ruled out: enough precommits are for neither it nor a descendant.
+
+A double voter counts toward each of these sums.
+
+**Warning: a log with votes missing can make an honest vote look unfounded.** So can one with blocks missing, since their votes wait. Check that a log is complete before you act on such blame. The audit checks no signatures either, so it takes each line as its voter's.
+
+The log of a 200,000-tick run with seven voters takes under a second to audit with the other options left alone, and up to about five with `--delay 1` and a history that splits. Some hand-made logs cost far more than their size:
+- Each step that has any vote takes memory for every voter. With 1000 voters, 50,000 rounds of one vote each take 800 MB.
+- Time grows with the square of the number of branches voted for in one step. If 1000 voters each pick their own, far apart, a round takes ten seconds.
+- After a round in which over two thirds of the weight prevotes twice, every branch's tip may have to be tried as P.
 
 ## What's proved
 - **With under a third of the weight dishonest, all finalized blocks lie on one path.** This is proved of the nodes' own code, for any committee and any number of rounds, however messages are lost, repeated or reordered, and whatever the dishonest voters sign or propose. That includes votes for blocks that are written later or never, votes from outside the committee, and blocks whose ancestry was never written (`finalized_blocks_lie_on_one_path` in src/cluster.stet).
@@ -54,6 +99,13 @@ A run may have at most 1000 voters, whether they're given by `--voters` or by `-
 - No run starts with more than 1000 voters. That 1000 are accepted, and that more are refused at once with exit code 2, is only tested.
 - No message can make a node panic or loop forever. This doesn't limit its memory or time: a node keeps every vote and proposal, even for a block or a round that never comes, so a dishonest voter could fill its memory. Its requests name every missing block, so they grow too, as they do under `--tactic scatter` while it's cut off. And it answers any request in full, even for the whole history.
 
+These are proved of an audit, in src/accountability.stet, audit.stet and blame.stet. They cover the blocks and votes once they've been read. Writing and reading a log's text, and printing the audit, are only tested.
+- **The audit of a recorded run never blames an honest voter, however many lie,** and finalizes every block that any node did.
+- **In any log whose finalized blocks conflict, the blamed voters hold at least a third of the weight.** A conflict is reported just when two finalized blocks aren't on one path, and names two such blocks.
+- **Reordering or repeating a log's blocks and votes never changes its audit.**
+- An audit knows just the blocks that the log links to genesis, and counts just the votes for them. It finalizes just the blocks that some round has enough precommits for, each with the earliest such round.
+- A voter is blamed just when it cast a double vote, or one that the nodes' own rule doesn't justify, and the right one of those is named. That this rule is the one that's worded above is only tested, against a plain version.
+
 ## What's checked at run time
 There's no cryptography. In place of hashes and signatures, each delivery is checked against a record of what was really written and signed, including what honest nodes pass on. So the safety proof takes it that nobody can forge a member's vote, or attach a block to the written history where it wasn't written.
 
@@ -65,6 +117,7 @@ These are only tested as well:
 - that a node that was cut off votes again, and can stand in for a voter who leaves. The longest absence that's tried is 25,000 rounds
 - that the votes and proposals that a liar piles up don't slow down other messages
 - what the simulation sends, including each tactic's lies, and how often the writers fork
+- an audit's count of waiting votes and its missing blocks, that a double vote or a conflict names the lowest blocks, and how long an audit takes
 - the network, the options, the report and the drawing
 
 ## Where things are
@@ -77,4 +130,6 @@ All of these are in src/. NOTES.md has the rules that SPEC.md leaves open.
 | cluster, safety, growth | All the nodes together, and the proof that they agree |
 | fetching | The proofs that a node gets the votes and blocks that it missed |
 | network, simulation | Delays, partitions, writers and double voters |
+| vote_log, log_format | A log's blocks and votes, and its text |
+| backing, blame, audit, accountability | What a log finalizes, who broke the rules, and the proofs about that |
 | options, drawing, report, main | The command |
