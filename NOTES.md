@@ -1,7 +1,7 @@
 # Notes
 
 ## Open questions
-None.
+- **May `--since` excuse the voters behind a conflict?** Its ticket excuses every offense before round R, which could leave a conflict with nobody blamed. That breaks rule 12, which the ticket doesn't name, so rule 12 is kept on just those logs (see `--since` below). If the rule is only meant for an audit without `--since`, that exception can go.
 
 ## Rules that must always hold
 1. With under a third of the weight dishonest, all finalized blocks lie on one path, whatever the network does.
@@ -15,8 +15,11 @@ None.
 9. An honest prevote always names the tip of the longest branch that the node may vote on. That's any branch with the last round's estimate, or with the primary's proposal if the node follows it.
 10. A run with more than 1000 voters is refused before it starts, whether they're given by `--voters` or by `--weights`. So is a log with more than 1000 weights.
 11. The audit of a recorded run never blames an honest voter, however many lie, and finalizes every block that the run did.
-12. In any log whose finalized blocks conflict, the blamed voters hold at least a third of the weight.
+12. In any log whose finalized blocks conflict, the blamed voters hold at least a third of the weight, with or without `--since`.
 13. Reordering or repeating a log's blocks and votes never changes its audit.
+14. `--since` never gets a voter blamed who isn't blamed without it.
+15. An excused offense never hides a later one.
+16. Without `--since`, every run and audit prints what it did before that option was added.
 
 ## Other rules
 - Enough support is strictly more than two thirds of the total weight.
@@ -41,4 +44,5 @@ None.
 - In an audit too, a double voter counts for every known block. So a round in which over two thirds of the weight precommits twice finalizes them all.
 - Only a known block can be the P that founds a vote.
 - `--record` replaces FILE all at once, and does so before the report is printed. If FILE can't be written, the exit code is 3 even after a conflict. `--record -` is a wrong option.
-- `--audit` refuses any option but `--round`, even one that's given its default value.
+- `--audit` refuses any option but `--round` and `--since`, even one that's given its default value. The message still names only `--round`, because of rule 16.
+- `--since R` excuses the offenses of rounds before R, and changes nothing but who is blamed for what. But if finalized blocks conflict, and the voters with an offense in round R or later hold under a third of the weight, nobody is excused. Those voters still show that offense, and the others show what they would without `--since`. The report says so, and gives the blamed weight since round 1.
