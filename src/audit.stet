@@ -14,7 +14,7 @@ pub type Audit {
   pub readonly missing: List<BlockId>,
 }
   claim @offenses.size == @view.committee.weights.size
-  claim every voter, offense in @offenses { is_first_offense(@view, voter, offense) }
+  claim every voter, offense in @offenses { is_first_offense(@view, voter, 1, offense) }
   claim has_only_final_blocks(@view, @finalized) and has_parents(@view.tree, @finalized)
   claim every round: Round { has_taken_round(@view, @finalized, round) }
 

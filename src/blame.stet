@@ -25,32 +25,42 @@ pub spec fn offense_in(view: View, poll: Poll, voter: Voter) -> Offense? {
   }
 }
 
-// The offense is the voter's earliest double vote, or else its earliest unfounded one.
-pub spec fn is_first_offense(view: View, voter: Voter, offense: Offense?) -> Bool {
+// The offense is the voter's earliest double vote from round `since` on, or else its earliest
+// unfounded one.
+pub spec fn is_first_offense(view: View, voter: Voter, since: Round, offense: Offense?) -> Bool {
   match offense {
-    none => every poll: Poll { offense_in(view, poll, voter) is none }
-    some(:double(first, _, _)) => offense_in(view, first, voter) == offense and every poll: Poll {
-      if poll.is_before(first) { view.ballot(poll, voter) is not :double(_, _) }
-    }
-    some(:unfounded(first, _)) => offense_in(view, first, voter) == offense and every poll: Poll {
-      view.ballot(poll, voter) is not :double(_, _)
-        and (offense_in(view, poll, voter) is none or not poll.is_before(first))
-    }
+    none => every poll: Poll { poll.round < since or offense_in(view, poll, voter) is none }
+    some(:double(first, _, _)) => first.round >= since
+      and offense_in(view, first, voter) == offense
+      and every poll: Poll {
+        if poll.round >= since and poll.is_before(first) {
+          view.ballot(poll, voter) is not :double(_, _)
+        }
+      }
+    some(:unfounded(first, _)) => first.round >= since
+      and offense_in(view, first, voter) == offense
+      and every poll: Poll {
+        if poll.round >= since {
+          view.ballot(poll, voter) is not :double(_, _)
+            and (offense_in(view, poll, voter) is none or not poll.is_before(first))
+        }
+      }
   }
 }
 
-pub fn find_offenses(view: View) -> List<Offense?> {
+// Votes before round `since` aren't judged, but they still found later ones.
+pub fn find_offenses(view: View, since: Round = 1) -> List<Offense?> {
   claim result.size == view.committee.weights.size
-  claim every voter, offense in result { is_first_offense(view, voter, offense) }
+  claim every voter, offense in result { is_first_offense(view, voter, since, offense) }
 
-  polls = view.ordered_polls()
+  polls = view.ordered_polls().filter(poll => poll.round >= since)
   var offenses = List<Offense?>.filled(view.committee.voter_count(), none)
   for at, poll in polls {
     invariant every voter, offense in offenses {
       if offense is none {
         every each in polls[..at] { view.ballot(each, voter) is not :double(_, _) }
       } else {
-        is_first_offense(view, voter, offense)
+        is_first_offense(view, voter, since, offense)
       }
     }
 
@@ -61,10 +71,11 @@ pub fn find_offenses(view: View) -> List<Offense?> {
   for at, poll in polls {
     invariant every voter, offense in offenses {
       if offense is none {
-        every each: Poll { view.ballot(each, voter) is not :double(_, _) }
-          and every each in polls[..at] { offense_in(view, each, voter) is none }
+        every each: Poll {
+          each.round < since or view.ballot(each, voter) is not :double(_, _)
+        } and every each in polls[..at] { offense_in(view, each, voter) is none }
       } else {
-        is_first_offense(view, voter, offense)
+        is_first_offense(view, voter, since, offense)
       }
     }
 

@@ -6,8 +6,8 @@ import ./fixtures { log_of }
 const blocks = "block 1 0; block 2 1; block 3 1; block 4 3"
 
 // Voter 0 has enough weight by itself, and voter 1 has next to none. Returns voter 1's offense.
-fn offense_of(votes: Str) -> Offense? {
-  find_offenses(log_of("9,1", "{blocks}; {votes}").view())[1]
+fn offense_of(votes: Str, since: Round = 1) -> Offense? {
+  find_offenses(log_of("9,1", "{blocks}; {votes}").view(), since)[1]
 }
 
 fn prevote(round: Round) -> Poll { Poll { round, step: :prevote } }
@@ -59,4 +59,23 @@ test "any backed block can found a vote, and not just the deepest" {
     "prevote 1 0 2; prevote 1 0 4; prevote 1 1 2; prevote 1 2 4; precommit 1 0 4; precommit 1 2 4"
   log = log_of("{each("3,1,1", "9,1,1")}", "{blocks}; {last}; prevote 2 1 2; prevote 2 2 0")
   expect find_offenses(log.view())[1..] == [none, :unfounded(prevote(2), 0)]
+}
+
+test "an excused offense doesn't hide a later one" {
+  votes = "prevote 1 1 2; prevote 1 1 3; precommit 2 1 2; precommit 3 1 2; precommit 3 1 4;"
+    + "prevote 4 1 1; precommit 6 1 3"
+  expect offense_of(votes, since: 1) == :double(prevote(1), 2, 3)
+  expect offense_of(votes, since: each(2, 3)) == :double(precommit(3), 2, 4)
+  expect offense_of(votes, since: 4) == :unfounded(prevote(4), 1)
+  expect offense_of(votes, since: each(5, 6)) == :unfounded(precommit(6), 3)
+  expect offense_of(votes, since: each(7, Int.max_value())) is none
+}
+
+test "votes in excused rounds still found later ones" {
+  last = "prevote 1 0 3; precommit 1 0 3"
+  expect offense_of("{last}; prevote 2 1 4", since: 2) is none
+  expect offense_of("{last}; prevote 2 1 2", since: 2) == :unfounded(prevote(2), 2)
+
+  // A second prevote makes voter 0 count for every block, so #2 is backed too.
+  expect offense_of("{last}; prevote 1 0 0; prevote 2 1 2", since: 2) is none
 }
