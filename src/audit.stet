@@ -1,6 +1,7 @@
 // What a log shows: which blocks are finalized, whether they conflict, and who is to blame.
 import ./backing { backing_of }
-import ./blame { Offense, find_offenses, is_first_offense }
+import ./blame { Offense, find_offenses, is_clean_since, is_first_offense }
+import ./committee { Committee }
 import ./node { Finality, is_final }
 import ./tree { BlockId, Tree, genesis }
 import ./view { Poll, Round, View }
@@ -9,14 +10,39 @@ import ./vote_log { VoteLog }
 pub type Audit {
   pub readonly view: View,
   pub readonly finalized: Map<BlockId, Round>,  // The earliest round for each, without genesis.
+  pub readonly since: Round,                    // The offenses of earlier rounds are excused,
+  pub readonly refuses_excuses: Bool,           // unless a conflict would go unexplained.
   pub readonly offenses: List<Offense?>,        // In the committee's order.
   pub readonly waiting_count: Size,
   pub readonly missing: List<BlockId>,
 }
   claim @offenses.size == @view.committee.weights.size
-  claim every voter, offense in @offenses { is_first_offense(@view, voter, 1, offense) }
+  claim @refuses_excuses
+    == (@since > 1 and not is_one_path(@view.tree, @finalized) and few_offend_since(@view, @since))
+
+  // Even when excuses are refused, an old offense doesn't hide a new one.
+  claim every voter, offense in @offenses {
+    if @refuses_excuses and is_clean_since(@view, voter, @since) {
+      is_first_offense(@view, voter, 1, offense)
+    } else {
+      is_first_offense(@view, voter, @since, offense)
+    }
+  }
+
   claim has_only_final_blocks(@view, @finalized) and has_parents(@view.tree, @finalized)
   claim every round: Round { has_taken_round(@view, @finalized, round) }
+
+spec fn is_one_path(tree: Tree, finalized: Map<BlockId, Round>) -> Bool {
+  every a, _ in finalized {
+    every b, _ in finalized { tree.on_one_path(a, b) }
+  }
+}
+
+// The voters with an offense in that round or later hold under a third of the weight.
+spec fn few_offend_since(view: View, since: Round) -> Bool {
+  3 * view.committee.weight_of(voter => not is_clean_since(view, voter, since))
+    < view.committee.total
+}
 
 spec fn has_only_final_blocks(view: View, finalized: Map<BlockId, Round>) -> Bool {
   every block, round in finalized {
@@ -39,14 +65,26 @@ spec fn has_parents(tree: Tree, finalized: Map<BlockId, Round>) -> Bool {
   }
 }
 
-pub fn Audit.of(log: VoteLog) -> Audit {
-  claim log.is_shown_by(result.view)
+pub fn Audit.of(log: VoteLog, since: Round = 1) -> Audit {
+  claim log.is_shown_by(result.view) and result.since == since
 
   view = log.view()
   finalized = find_finalized(view)
-  offenses = find_offenses(view)
+  var offenses = find_offenses(view, since)
+
+  // A conflict always has to blame a third of the weight, however long ago the offenses were.
+  refuses_excuses = since > 1
+    and 3 * i128(weigh_blamed(view.committee, offenses)) < view.committee.total
+    and find_conflict(view.tree, finalized) is not none
+  if refuses_excuses {
+    for voter, earliest in find_offenses(view) {
+      if offenses[voter] is none { offenses[voter] = earliest }
+    }
+  }
+
   waiting_count = log.votes.count(vote => not view.tree.has(vote.block))
-  Audit { view, finalized, offenses, waiting_count, missing: log.missing_blocks() }
+  missing = log.missing_blocks()
+  Audit { view, finalized, since, refuses_excuses, offenses, waiting_count, missing }
 }
 
 fn find_finalized(view: View) -> Map<BlockId, Round> {
@@ -175,37 +213,49 @@ proof fn ancestors_are_listed(
 pub fn Audit.blamed_weight(self) -> Int {
   claim result == @view.committee.weight_of(voter => @offenses.get(voter) is some(some(_)))
 
-  @view.committee.weigh(voter => @offenses[voter] is not none)
+  weigh_blamed(@view.committee, @offenses)
 }
 
-// The two lowest finalized children at the first fork among the finalized blocks.
+fn weigh_blamed(committee: Committee, offenses: [Offense?]) -> Int {
+  committee.weigh(voter => offenses[voter] is not none)
+}
+
 pub fn Audit.conflict(self) -> (BlockId, BlockId)? {
   claim if result is some((a, b)) {
     @finalized.has(a) and @finalized.has(b) and not @view.tree.on_one_path(a, b)
   } else {
-    every a, _ in @finalized {
-      every b, _ in @finalized { @view.tree.on_one_path(a, b) }
-    }
+    is_one_path(@view.tree, @finalized)
   }
 
-  tree = @view.tree
-  var at = genesis
-  prove every id, _ in @finalized { tree.descends(id, genesis) } by { tree.is_rooted(id) }
-  loop {
-    invariant every id, _ in @finalized { tree.on_one_path(id, at) }
+  find_conflict(@view.tree, @finalized)
+}
 
-    children = tree.children_of(at).filter(child => @finalized.has(child))
-    prove every id, _ in @finalized {
+// The two lowest finalized children at the first fork among the finalized blocks.
+fn find_conflict(tree: Tree, finalized: Map<BlockId, Round>) -> (BlockId, BlockId)? {
+  proved require has_parents(tree, finalized)
+  claim if result is some((a, b)) {
+    finalized.has(a) and finalized.has(b) and not tree.on_one_path(a, b)
+  } else {
+    is_one_path(tree, finalized)
+  }
+
+  var at = genesis
+  prove every id, _ in finalized { tree.descends(id, genesis) } by { tree.is_rooted(id) }
+  loop {
+    invariant every id, _ in finalized { tree.on_one_path(id, at) }
+
+    children = tree.children_of(at).filter(child => finalized.has(child))
+    prove every id, _ in finalized {
       if id != at and tree.descends(id, at) {
         any child in children { tree.descends(id, child) }
       }
     } by {
-      leaves_by_a_listed_child(tree, @finalized, id, at)
+      leaves_by_a_listed_child(tree, finalized, id, at)
     }
 
     first = children.min() else {
-      prove every a, _ in @finalized {
-        every b, _ in @finalized { tree.on_one_path(a, b) }
+      prove every a, _ in finalized {
+        every b, _ in finalized { tree.on_one_path(a, b) }
       } by {
         tree.ancestors_line_up(at, a, b)
       }

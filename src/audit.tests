@@ -7,7 +7,9 @@ import ./plain_audit { PlainLog, random_log }
 import ./report { describe_audit }
 import ./simulation { Scenario, Tactic, run }
 
-fn audit_of(weights: Str, entries: Str) -> Audit { Audit.of(log_of(weights, entries)) }
+fn audit_of(weights: Str, entries: Str, since: Round = 1) -> Audit {
+  Audit.of(log_of(weights, entries), since)
+}
 
 test "a block is finalized by the earliest round that has enough precommits for it" {
   audit = audit_of(
@@ -55,6 +57,30 @@ test "a conflict names the two lowest finalized children at the first fork" {
   expect audit.conflict() == (3, 6)
 }
 
+// Voters 0 and 1 finalize both blocks by double precommits in round 1. Voters 1 and 2 cast
+// unfounded prevotes in round 5.
+const old_conflict = "block 1 0; block 2 0;"
+  + "precommit 1 0 1; precommit 1 0 2; precommit 1 1 1; precommit 1 1 2;"
+  + "prevote 5 1 1; prevote 5 2 2"
+
+const late_prevotes = Poll { round: 5, step: :prevote }
+
+test "old offenses are excused in a conflict if the new offenders hold exactly a third" {
+  audit = audit_of("6,1,2", old_conflict, since: 2)
+  expect audit.conflict() == (1, 2) and not audit.refuses_excuses
+  expect audit.offenses == [none, :unfounded(late_prevotes, 1), :unfounded(late_prevotes, 2)]
+}
+
+test "nobody is excused if a conflict would blame under a third, but new offenses still show" {
+  audit = audit_of("7,1,2", old_conflict, since: 2)
+  expect audit.conflict() == (1, 2) and audit.refuses_excuses
+  expect audit.offenses == [
+    :double(Poll { round: 1, step: :precommit }, 1, 2),
+    :unfounded(late_prevotes, 1),
+    :unfounded(late_prevotes, 2),
+  ]
+}
+
 fn PlainLog.vote_log(self) -> VoteLog { VoteLog(committee_of(@weights), @blocks, @votes) }
 
 test "an audit matches a plain reading of the rules" {
@@ -78,6 +104,40 @@ test "an audit matches a plain reading of the rules" {
   }
 
   expect conflict_count > 500 and unfounded_count > 500 and innocent_count > 500
+}
+
+test "an audit since any round matches a plain reading too, and only changes the blame" {
+  set_time_limit(120s)
+  var refused_count = 0, excused_count = 0, uncovered_count = 0
+  for seed in 0..2000 {
+    plain = random_log(seed)
+    log = plain.vote_log()
+    full = Audit.of(log)
+    for since in 2..=5 {
+      audit = Audit.of(log, since)
+      expect audit.view == full.view and audit.finalized == full.finalized
+      expect audit.waiting_count == full.waiting_count and audit.missing == full.missing
+
+      voters = List.filled_by(plain.weights.size, voter => voter)
+      recent = voters.map(voter => plain.offense(voter, since))
+      weight = voters.filter(voter => recent[voter] is not none).sum(voter => plain.weights[voter])
+      is_refused = full.conflict() is not none and 3 * weight < plain.weights.sum()
+      expect audit.refuses_excuses == is_refused
+      expect audit.conflict() is none or 3 * audit.blamed_weight() >= plain.weights.sum()
+      if is_refused { refused_count += 1 }
+
+      for voter, offense in audit.offenses {
+        earliest = full.offenses[voter]
+        expect offense
+          == if is_refused and recent[voter] is none { earliest } else { recent[voter] }
+        expect offense is none or earliest is not none
+        if offense is none and earliest is not none { excused_count += 1 }
+        if offense is not none and offense != earliest { uncovered_count += 1 }
+      }
+    }
+  }
+
+  expect refused_count > 200 and excused_count > 500 and uncovered_count > 500
 }
 
 test "reordering or repeating a log's lines doesn't change its audit" (seed: Int) {

@@ -25,11 +25,15 @@ pub spec fn offense_in(view: View, poll: Poll, voter: Voter) -> Offense? {
   }
 }
 
+pub spec fn is_clean_since(view: View, voter: Voter, since: Round) -> Bool {
+  every poll: Poll { poll.round < since or offense_in(view, poll, voter) is none }
+}
+
 // The offense is the voter's earliest double vote from round `since` on, or else its earliest
 // unfounded one.
 pub spec fn is_first_offense(view: View, voter: Voter, since: Round, offense: Offense?) -> Bool {
   match offense {
-    none => every poll: Poll { poll.round < since or offense_in(view, poll, voter) is none }
+    none => is_clean_since(view, voter, since)
     some(:double(first, _, _)) => first.round >= since
       and offense_in(view, first, voter) == offense
       and every poll: Poll {

@@ -69,8 +69,9 @@ fn PlainLog.is_founded(self, poll: Poll, id: BlockId) -> Bool {
   })
 }
 
-pub fn PlainLog.offense(self, voter: Voter) -> Offense? {
-  polls = @rounds().flat_map(round => Step.all.map(step => Poll { round, step }))
+pub fn PlainLog.offense(self, voter: Voter, since: Round = 1) -> Offense? {
+  rounds = @rounds().filter(round => round >= since)
+  polls = rounds.flat_map(round => Step.all.map(step => Poll { round, step }))
   for poll in polls {
     if @choices(poll, voter) is [first, second, ..] { return :double(poll, first, second) }
   }
