@@ -19,7 +19,7 @@ fn main() -> u8 {
     return refuse(Mistake.not_for_an_audit.message)
   }
 
-  run_audit(file.path(), options.round)
+  run_audit(file.path(), options.round, options.since)
 }
 
 fn run_simulation(options: Options) -> u8 {
@@ -40,7 +40,7 @@ fn run_simulation(options: Options) -> u8 {
 }
 
 // With no path, it reads standard input.
-fn run_audit(path: Path?, only_round: Round?) -> u8 {
+fn run_audit(path: Path?, only_round: Round?, since: Round?) -> u8 {
   log = read_log(path) catch e {
     return match e {
       LogError(error) => refuse(error.message())
@@ -48,8 +48,9 @@ fn run_audit(path: Path?, only_round: Round?) -> u8 {
     }
   }
 
-  audit = Audit.of(log)
-  print_report(report.describe_audit(audit, only_round), audit.conflict() is not none)
+  audit = Audit.of(log, since else 1)
+  text = report.describe_audit(audit, only_round, shows_since: since is not none)
+  print_report(text, audit.conflict() is not none)
 }
 
 fn read_log(path: Path?) -> VoteLog {

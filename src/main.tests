@@ -584,7 +584,7 @@ test "a log that's wrong or can't be read is refused like a wrong option" with s
   })
 }
 
-test "only --round may go with --audit, even if the others have their defaults" with scenarios {
+test "a run's options can't go with --audit, even if they have their defaults" with scenarios {
   other = each(
     "--voters 7",
     "--weights 1",
@@ -604,15 +604,157 @@ test "only --round may go with --audit, even if the others have their defaults" 
     write_file("votes.log", "weights 1\n")
     expect run_command("--audit votes.log {other}")
       == refusal_of("only --round may go with --audit")
+    expect run_command("--audit votes.log --since 2 {other}")
+      == refusal_of("only --round may go with --audit")
     expect run_command("--round=2 --audit=votes.log").exit_code == 0
+    expect run_command("--since=2 --round=2 --audit=votes.log").exit_code == 0
   })
 }
 
-test "--help describes --record and --audit" with scenarios {
-  option = each("--record FILE", "--audit FILE")
+test "--help describes --record, --audit and --since" with scenarios {
+  option = each("--record FILE", "--audit FILE", "--since R")
   with_tool(() => {
     expect run_command("--help").stdout
       .lines()
       .any(line => line.contains(option) and line.contains("log"))
+  })
+}
+
+// Voter 3 casts a double prevote in round 1, and behaves in round 2.
+const failover_log = """
+  weights 1,1,1,1
+  block 1 0
+  block 2 0
+  block 3 1
+  block 4 3
+  prevote 1 0 1
+  prevote 1 1 1
+  prevote 1 2 1
+  prevote 1 3 1
+  precommit 1 0 1
+  precommit 1 1 1
+  precommit 1 2 1
+  precommit 1 3 1
+  prevote 1 3 2
+  prevote 2 0 3
+  prevote 2 1 3
+  prevote 2 2 3
+  prevote 2 3 3
+  precommit 2 0 3
+  precommit 2 1 3
+  precommit 2 2 3
+  precommit 2 3 3
+  """
+
+test "--since excuses an earlier double vote" with scenarios {
+  with_tool(() => {
+    write_file("votes.log", failover_log)
+    result = run_command("--audit votes.log --since 2")
+    expect result.exit_code == 0 and result.stdout == """
+      With 4 voters, a block needs a weight of 3 out of 4.
+
+      block   round  prevotes        precommits
+      ● #0
+      ├─○ #2      1  ██········ 1    ·········· 0
+      ● #1        1  ██████████ 4 ✓  ██████████ 4 ✓
+      ● #3        2  ██████████ 4 ✓  ██████████ 4 ✓
+      ○ #4        2  ·········· 0    ·········· 0
+
+      ● finalized  ○ not finalized  ✓ enough weight
+      A double vote counts once, for every block.
+
+      voter  weight
+          0       1  is not blamed
+          1       1  is not blamed
+          2       1  is not blamed
+          3       1  is not blamed
+
+      Blocks: 4 known, 2 finalized.
+      Waiting votes: 0.
+      Missing blocks: none.
+      Blamed weight since round 2: 0 of 4, which is under a third.
+      All finalized blocks lie on one path.
+
+      """
+  })
+}
+
+test "--since 1 excuses nothing, but names its round" with scenarios {
+  with_tool(() => {
+    write_file("votes.log", failover_log)
+    result = run_command("--audit votes.log --since 1")
+    expect result.exit_code == 0 and result.stdout == """
+      With 4 voters, a block needs a weight of 3 out of 4.
+
+      block   round  prevotes        precommits
+      ● #0
+      ├─○ #2      1  ██········ 1    ·········· 0
+      ● #1        1  ██████████ 4 ✓  ██████████ 4 ✓
+      ● #3        2  ██████████ 4 ✓  ██████████ 4 ✓
+      ○ #4        2  ·········· 0    ·········· 0
+
+      ● finalized  ○ not finalized  ✓ enough weight
+      A double vote counts once, for every block.
+
+      voter  weight
+          0       1  is not blamed
+          1       1  is not blamed
+          2       1  is not blamed
+          3       1  cast a double prevote in round 1: #1 and #2
+
+      Blocks: 4 known, 2 finalized.
+      Waiting votes: 0.
+      Missing blocks: none.
+      Blamed weight since round 1: 1 of 4, which is under a third.
+      All finalized blocks lie on one path.
+
+      """
+  })
+}
+
+test "--since takes a round that fits in 63 bits" with scenarios {
+  round = each("0", "-1", "9223372036854775808", "1.5", "two", "")
+  with_tool(() => {
+    write_file("votes.log", failover_log)
+    result = run_command("--audit votes.log --since {round}")
+    expect result.exit_code == 2 and result.stdout == "" and result.stderr.contains("--since")
+  })
+}
+
+test "--since without --audit is refused before anything runs" with scenarios {
+  arguments = each("--ticks 10 --since 2", "--since 1 --record run.log")
+  with_tool(() => {
+    expect run_command(arguments) == refusal_of("--since only goes with --audit")
+    expect read_file("run.log") is none
+  })
+}
+
+test "--since can't excuse the voters behind a conflict" with scenarios {
+  with_tool(() => {
+    _ = run_command("{split_run} --seed 3 --ticks 45 --record run.log")
+    explained = run_command("--audit run.log --since 2")
+    expect explained.exit_code == 1 and explained.stdout.ends_with("""
+      Missing blocks: none.
+      Blamed weight since round 2: 2 of 4, which is a third or more.
+      CONFLICT: #1 and #2 are both finalized.
+
+      """)
+
+    result = run_command("--audit run.log --since 3")
+    expect result.exit_code == 1 and result.stdout.ends_with("""
+      voter  weight
+          0       1  is not blamed
+          1       1  is not blamed
+          2       1  cast a double prevote in round 1: #0 and #1
+          3       1  cast a double prevote in round 1: #0 and #1
+
+      Blocks: 5 known, 3 finalized.
+      Waiting votes: 0.
+      Missing blocks: none.
+      Nobody is excused: the offenses since round 3 don't explain the conflict.
+      Blamed weight since round 1: 2 of 4, which is a third or more.
+      CONFLICT: #1 and #2 are both finalized.
+
+      """)
   })
 }

@@ -44,6 +44,7 @@ test "each option goes to its own part of the scenario" {
     round: none,
     record: none,
     audit: none,
+    since: none,
   }
 
   partitions: List<Partition> = [

@@ -94,14 +94,14 @@ fn describe_ending(simulation: Simulation) -> Text {
     """
 }
 
-pub fn describe_audit(audit: Audit, only_round: Round?) -> Text {
+pub fn describe_audit(audit: Audit, only_round: Round?, shows_since: Bool = false) -> Text {
   committee = audit.view.committee
   [
     describe_committee(committee),
     draw_audited_tree(audit, only_round),
     marks + double_votes,
     voter_table(committee, voter => describe_offense(audit.offenses[voter])),
-    describe_findings(audit),
+    describe_findings(audit, shows_since),
   ].join("\n")
 }
 
@@ -115,7 +115,21 @@ fn describe_offense(offense: Offense?) -> Text {
   }
 }
 
-fn describe_findings(audit: Audit) -> Text {
+fn describe_blamed_weight(audit: Audit, shows_since: Bool) -> Text {
+  share = describe_share(audit.view.committee, audit.blamed_weight())
+  if audit.refuses_excuses {
+    """
+      Nobody is excused: the offenses since round {audit.since} don't explain the conflict.
+      Blamed weight since round 1: {share}.
+      """
+  } else if shows_since {
+    "Blamed weight since round {audit.since}: {share}."
+  } else {
+    "Blamed weight: {share}."
+  }
+}
+
+fn describe_findings(audit: Audit, shows_since: Bool) -> Text {
   missing = if audit.missing.is_empty() {
     "none"
   } else {
@@ -132,7 +146,7 @@ fn describe_findings(audit: Audit) -> Text {
     Blocks: {audit.view.tree.blocks().size} known, {audit.finalized.size} finalized.
     Waiting votes: {audit.waiting_count}.
     Missing blocks: {missing}.
-    Blamed weight: {describe_share(audit.view.committee, audit.blamed_weight())}.
+    {describe_blamed_weight(audit, shows_since)}
     {verdict}
 
     """
