@@ -11,21 +11,21 @@ const default_voter_count = 7
 // Simulates voters who finalize a forked history, and draws the result. Voters are numbered from 0,
 // and a LIST of them is written as in 0,2,4-6.
 pub data Options {
-  voters: Text?,  // seven voters of weight 1 take part, or else this many (1 to 1000)
-  weights: Text?,  // or give each voter's weight, as in 3,2,2,1 (at most 1000 voters)
-  ticks: u32 = 100,  // how long to run
-  seed: Int = 1,  // the same seed gives the same run
-  delay: Delay = 5,  // the most ticks that a message takes
-  loss: Percent = 0,  // the share of messages that are lost
+  voters: Text?,              // seven voters of weight 1 take part, or else this many (1 to 1000)
+  weights: Text?,             // or give each voter's weight, as in 3,2,2,1 (at most 1000 voters)
+  ticks: u32 = 100,           // how long to run
+  seed: Int = 1,              // the same seed gives the same run
+  delay: Delay = 5,           // the most ticks that a message takes
+  loss: Percent = 0,          // the share of messages that are lost
   block_interval: Delay = 4,  // the ticks between blocks
-  forks: Percent = 30,  // how often two blocks are written at once
-  partitions: List<Text>,  // cut groups of voters apart for those ticks, as in 20-80:0-2/3-6
-  double_voters: Text?,  // the dishonest voters
-  tactic: Tactic = :echo,  // what they do
-  round: Round?,  // draw this round's tallies for every block
-  record: cli.File?,  // also write the run's weights, blocks and votes to this log
-  audit: cli.FileOrDash?,  // check this log in place of a run, with only --round and --since
-  since: Round?,  // excuse a log's offenses before round R, unless a conflict needs them
+  forks: Percent = 30,        // how often two blocks are written at once
+  partitions: List<Text>,     // cut groups of voters apart for those ticks, as in 20-80:0-2/3-6
+  double_voters: Text?,       // the dishonest voters
+  tactic: Tactic = :echo,     // what they do
+  round: Round?,              // draw this round's tallies for every block
+  record: cli.File?,          // also write the run's weights, blocks and votes to this log
+  audit: cli.FileOrDash?,     // check this log in place of a run, with only --round and --since
+  since: Round?,              // with --audit, excuse the log's offenses before round R
 }
 
 pub Options is cli.Cli {
