@@ -7,7 +7,7 @@ import ./growth { conclusions_survive }
 import ./node { Finality, is_final }
 import ./safety { final_blocks_line_up, is_lawful }
 import ./tree { Block, BlockId, genesis }
-import ./view { Poll, View, Vote }
+import ./view { Poll, Round, View, Vote }
 import ./vote_log { VoteLog, same_lines_make_one_log }
 
 // This holds for every cluster, however many of its voters are dishonest. `VoteLog.of` and
@@ -111,6 +111,9 @@ pub proof fn a_conflict_blames_a_third(audit: Audit) {
   view = audit.view
   blamed = blamed_voters(audit, audit.offenses.size)
 
+  // An audit only excuses anyone in a conflict if the later offenders hold a third by themselves.
+  if audit.since > 1 and not audit.refuses_excuses { return }
+
   // The log is a lawful world if the blamed voters are taken as the dishonest ones.
   prove is_lawful(view, blamed)
 
@@ -143,6 +146,7 @@ pub proof fn order_and_repeats_change_nothing(
   votes: List<Vote>,
   other_blocks: List<Block>,
   other_votes: List<Vote>,
+  since: Round,
 ) {
   require every vote in votes { vote.voter < committee.weights.size }
   require every block: Block { blocks.has(block) == other_blocks.has(block) }
@@ -150,7 +154,29 @@ pub proof fn order_and_repeats_change_nothing(
 
   spec log = VoteLog(committee, blocks, votes)
   spec other = VoteLog(committee, other_blocks, other_votes)
-  claim identical(Audit.of(log), Audit.of(other))
+  claim identical(Audit.of(log, since), Audit.of(other, since))
 
   same_lines_make_one_log(log, other)
+}
+
+pub proof fn excuses_blame_nobody_new(log: VoteLog, since: Round, voter: Voter) {
+  require voter < log.committee.weights.size
+  claim if Audit.of(log, since).offenses[voter] is not none {
+    Audit.of(log).offenses[voter] is not none
+  }
+}
+
+// Whatever the voter did earlier, and whether or not excuses are refused.
+pub proof fn no_later_offense_is_hidden(audit: Audit, voter: Voter, poll: Poll) {
+  require poll.round >= audit.since, offense_in(audit.view, poll, voter) is not none
+  claim audit.offenses[voter] is some(:double(named, _, _) | :unfounded(named, _))
+    and named.round >= audit.since
+}
+
+pub proof fn excuses_only_change_the_blame(log: VoteLog, since: Round) {
+  spec audit = Audit.of(log, since)
+  spec full = Audit.of(log)
+  claim identical(audit.view, full.view) and identical(audit.finalized, full.finalized)
+  claim audit.waiting_count == full.waiting_count and audit.missing == full.missing
+  claim audit.conflict() == full.conflict()
 }

@@ -68,6 +68,12 @@ spec fn has_parents(tree: Tree, finalized: Map<BlockId, Round>) -> Bool {
 pub fn Audit.of(log: VoteLog, since: Round = 1) -> Audit {
   claim log.is_shown_by(result.view) and result.since == since
 
+  // None of these depends on `since`.
+  claim identical(result.view, log.view())
+    and identical(result.finalized, find_finalized(log.view()))
+  claim result.waiting_count == count_waiting(log, log.view())
+    and result.missing == log.missing_blocks()
+
   view = log.view()
   finalized = find_finalized(view)
   var offenses = find_offenses(view, since)
@@ -82,9 +88,13 @@ pub fn Audit.of(log: VoteLog, since: Round = 1) -> Audit {
     }
   }
 
-  waiting_count = log.votes.count(vote => not view.tree.has(vote.block))
+  waiting_count = count_waiting(log, view)
   missing = log.missing_blocks()
   Audit { view, finalized, since, refuses_excuses, offenses, waiting_count, missing }
+}
+
+fn count_waiting(log: VoteLog, view: View) -> Size {
+  log.votes.count(vote => not view.tree.has(vote.block))
 }
 
 fn find_finalized(view: View) -> Map<BlockId, Round> {
@@ -217,6 +227,8 @@ pub fn Audit.blamed_weight(self) -> Int {
 }
 
 fn weigh_blamed(committee: Committee, offenses: [Offense?]) -> Int {
+  proved require offenses.size == committee.weights.size
+
   committee.weigh(voter => offenses[voter] is not none)
 }
 
