@@ -89,10 +89,6 @@ proof fn same_ballot(world: View, log: VoteLog, view: View, poll: Poll, voter: V
     same_parent(world, log, view, block)
   }
 
-  if world.ballot(poll, voter) is :single(block) {
-    prove world.has_counted(Vote { poll, voter, block })
-  }
-
   match view.ballot(poll, voter) {
     :absent => {}
     :single(block) => prove view.has_counted(Vote { poll, voter, block })
