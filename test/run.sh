@@ -47,6 +47,8 @@ expect_exit 0 --voters 1000 --ticks 40 --forks 0 --record run.log
 expect_agreement_past 0
 expect_exit 0 --audit run.log
 expect_line 'Blamed weight: 0 of 1000, which is under a third.'
+expect_exit 0 --audit run.log --since 2
+expect_line 'Blamed weight since round 2: 0 of 1000, which is under a third.'
 expect_exit 2 --voters 10000
 
 # An even split stalls for thousands of blocks, and a minority misses a thousand rounds.
@@ -71,6 +73,14 @@ for split in '3 4-6 0-1/2-3' '5 2-6 0/1'; do
   expect_exit 1 --ticks 200000 --double-voters "$2" --partition "0-200000:$3" --record run.log
   expect_exit 1 --audit run.log
   expect_line "Blamed weight: $liar_count of 7, which is a third or more."
+  expect_line '    0       1  is not blamed'
+
+  # The liars keep offending, and can't be excused even from beyond the last round.
+  expect_exit 1 --audit run.log --since 5000
+  expect_line "Blamed weight since round 5000: $liar_count of 7, which is a third or more."
+  grep -qF '6       1  cast a double prevote in round 5000:' out
+  expect_exit 1 --audit run.log --since 9223372036854775807
+  expect_line "Blamed weight since round 1: $liar_count of 7, which is a third or more."
   expect_line '    0       1  is not blamed'
 done
 
