@@ -39,7 +39,7 @@ It exits with 0 if all finalized blocks lie on one path, 1 if they don't, 2 for 
 A run may have at most 1000 voters, whether they're given by `--voters` or by `--weights`, and more is a wrong option. Time and memory both grow with the square of the number of voters. Memory also grows with the length of a run, and `--ticks` has no cap for that: 1000 voters take about 380 MB for 100 ticks, and 700 MB for 300.
 
 ## Auditing a log
-`--record FILE` also writes a run's weights, blocks and votes to a log, with two of a double voter's votes in each step. `--audit FILE` reads a log in place of simulating, and names who broke the rules. `-` is standard input, and only `--round` may go with it.
+`--record FILE` also writes a run's weights, blocks and votes to a log, with two of a double voter's votes in each step. `--audit FILE` reads a log in place of simulating, and names who broke the rules. `-` is standard input, and only `--round` and `--since` may go with it.
 
     out/finality --voters 4 --double-voters 2,3 --partition 0-100:0/1 --ticks 45 --block-interval 8 --forks 0 --seed 3 --record run.log
     out/finality --audit run.log
@@ -78,7 +78,17 @@ A double voter counts toward each of these sums.
 
 **Warning: a log with votes missing can make an honest vote look unfounded.** So can one with blocks missing, since their votes wait. Check that a log is complete before you act on such blame. The audit checks no signatures either, so it takes each line as its voter's.
 
-The log of a 200,000-tick run with seven voters takes under a second to audit with the other options left alone, and up to about five with `--delay 1` and a history that splits. Some hand-made logs cost far more than their size:
+**`--since R` asks what's new.** It excuses the offenses of rounds before R, so each voter's line shows its earliest double vote in round R or later, or else its earliest unfounded one there. R is from 1 up, fits in 63 bits, and may be beyond the log's last round. The earlier votes still count, so the tree, the counts and the verdict don't change. The blamed weight is that of the voters who are named:
+
+    Blamed weight since round 2: 1 of 4, which is under a third.
+
+There's one exception, since a conflict always has to blame a third of the weight. If finalized blocks conflict and the offenders since round R hold less than that, nobody is excused. They still show their new offenses, and the other voters show their old ones. With `--since 3`, the audit above ends with:
+
+    Nobody is excused: the offenses since round 3 don't explain the conflict.
+    Blamed weight since round 1: 2 of 4, which is a third or more.
+    CONFLICT: #1 and #2 are both finalized.
+
+The log of a 200,000-tick run with seven voters takes under a second to audit with the other options left alone, and up to about five with `--delay 1` and a history that splits. When `--since` can't excuse anyone, the rounds from R on are judged twice. Some hand-made logs cost far more than their size:
 - Each step that has any vote takes memory for every voter. With 1000 voters, 50,000 rounds of one vote each take 800 MB.
 - Time grows with the square of the number of branches voted for in one step. If 1000 voters each pick their own, far apart, a round takes ten seconds.
 - After a round in which over two thirds of the weight prevotes twice, every branch's tip may have to be tried as P.
@@ -101,10 +111,11 @@ The log of a 200,000-tick run with seven voters takes under a second to audit wi
 
 These are proved of an audit, in src/accountability.stet, audit.stet and blame.stet. They cover the blocks and votes once they've been read. Writing and reading a log's text, and printing the audit, are only tested.
 - **The audit of a recorded run never blames an honest voter, however many lie,** and finalizes every block that any node did.
-- **In any log whose finalized blocks conflict, the blamed voters hold at least a third of the weight.** A conflict is reported just when two finalized blocks aren't on one path, and names two such blocks.
+- **In any log whose finalized blocks conflict, the blamed voters hold at least a third of the weight,** with or without `--since`. A conflict is reported just when two finalized blocks aren't on one path, and names two such blocks.
 - **Reordering or repeating a log's blocks and votes never changes its audit.**
 - An audit knows just the blocks that the log links to genesis, and counts just the votes for them. It finalizes just the blocks that some round has enough precommits for, each with the earliest such round.
-- A voter is blamed just when it cast a double vote, or one that the nodes' own rule doesn't justify, and the right one of those is named. That this rule is the one that's worded above is only tested, against a plain version.
+- Without `--since`, a voter is blamed just when it cast a double vote, or one that the nodes' own rule doesn't justify, and the right one of those is named. That this rule is the one that's worded above is only tested, against a plain version.
+- **`--since` never gets a voter blamed who isn't blamed without it, and an excused offense never hides a later one.** A voter with an offense in round R or later is blamed for the right one of those. Any other voter is excused, except just when a conflict would then blame under a third. The blocks, votes, finalized rounds, counts and conflict are the same for every R.
 
 ## What's checked at run time
 There's no cryptography. In place of hashes and signatures, each delivery is checked against a record of what was really written and signed, including what honest nodes pass on. So the safety proof takes it that nobody can forge a member's vote, or attach a block to the written history where it wasn't written.
@@ -118,7 +129,7 @@ These are only tested as well:
 - that the votes and proposals that a liar piles up don't slow down other messages
 - what the simulation sends, including each tactic's lies, and how often the writers fork
 - an audit's count of waiting votes and its missing blocks, that a double vote or a conflict names the lowest blocks, and how long an audit takes
-- the network, the options, the report and the drawing
+- the network, the options, the report and the drawing, including that they print what they used to without `--since`
 
 ## Where things are
 All of these are in src/. NOTES.md has the rules that SPEC.md leaves open.
