@@ -94,28 +94,32 @@ The log of a 200,000-tick run with seven voters takes under a second to audit wi
 - After a round in which over two thirds of the weight prevotes twice, every branch's tip may have to be tried as P.
 
 ## What's proved
-- **With under a third of the weight dishonest, all finalized blocks lie on one path.** This is proved of the nodes' own code, for any committee and any number of rounds, however messages are lost, repeated or reordered, and whatever the dishonest voters sign or propose. That includes votes for blocks that are written later or never, votes from outside the committee, and blocks whose ancestry was never written (`finalized_blocks_lie_on_one_path` in src/cluster.stet).
+"Enough" means over two thirds of the total weight. A voter that's caught voting twice in one step counts once for every block.
+
+These are proved of the nodes' own code. They take it that no vote or block is forged (see the next section), that the committee stays the same, and that no node restarts. That the simulation sends and delivers their messages is only tested, and so is progress.
+- **With under a third of the weight dishonest, all finalized blocks lie on one path.** This holds for any committee and any number of rounds, however messages are lost, repeated or reordered, and whatever the dishonest voters sign or propose. That includes votes for blocks that are written later or never, votes from outside the committee, and blocks whose ancestry was never written (`finalized_blocks_lie_on_one_path` in src/cluster.stet).
 - An honest node never votes twice in one step. It only finalizes a block with enough precommits, and never takes one back.
 - **A voter's weight counts at most once for any block,** and a vote supports its block's ancestors.
 - **No vote is counted until its block's whole ancestry is known.** Until then it waits, whatever else the node does, and it's counted when the block arrives.
-- A node's requests always name the blocks that its votes are waiting for. One request and one reply are enough to count every such vote whose block the peer has (`one_fetch_is_enough` in src/fetching.stet). That the simulation sends the requests is only tested.
-- **However many rounds a node has missed, one request and one reply bring it their votes:** all that the peer has counted, from the round before the node's own up to the peer's (`one_catch_up_is_enough` in src/fetching.stet). That the simulation delivers them, and that they're enough to complete each of those rounds, is only tested.
-- **In every round, a node prevotes for the tip of the longest branch that it may vote on,** among the blocks that it knows. The branch has to have the last round's estimate, and the primary's latest proposal too if that lies between the estimate and the last prevoted block. Of equally long branches, it takes the tip that was written first.
-- The search for the deepest supported block finds one whenever there is one, and no descendant of it has enough support, unless the double voters alone are enough. That's the block that a node precommits or finalizes.
+- A node's requests always name the blocks that its votes are waiting for. After one request and one reply, it has counted every such vote whose block the peer has (`one_fetch_is_enough` in src/fetching.stet).
+- **However many rounds a node has missed, one request and one reply bring it their votes:** all that the peer has counted, from the round before the node's own up to the peer's (`one_catch_up_is_enough` in src/fetching.stet). That they let it complete each of those rounds is only tested.
+- **In every round, a node prevotes for the tip of the longest branch that it may vote on,** among the blocks that it knows. The branch has to include the last round's estimate. It has to include the primary's latest proposal too, if that lies between the estimate and the deepest block that the last round's prevotes back. Of equally long branches, it takes the tip that was written first.
+- A node precommits or finalizes the deepest block with enough support, unless the double voters alone are enough for every block.
 - With under a third dishonest, a node that has nothing left to do has finalized every block that it has counted enough precommits for, whichever round they're for.
-- With under a third dishonest, an estimate includes everything that its round could still finalize (`estimate_has_every_final_block` in src/safety.stet). It is never a block that over two thirds of the precommits oppose, apart from genesis. It may still be one that the round can't finalize.
-- A node skips no step, and only waits for its timer, or for votes that it hasn't counted yet. Only a new round restarts the timer, and it never waits for the timer in a round that's complete. That those votes and their blocks will come isn't proved.
-- A primary proposes its estimate just when it hasn't finalized it, and keeps its own proposal.
+- With under a third dishonest, an estimate includes everything that its round could still finalize (`estimate_has_every_final_block` in src/safety.stet). Apart from genesis, it's never a block that enough precommits oppose, though it may be one that the round can't finalize.
+- A node skips no step, and only waits for its timer, or for votes that it hasn't counted yet. Only a new round restarts the timer, and it never waits for the timer in a round that's complete.
+- A round's primary proposes its estimate just when that's newer than its finalized block, and keeps its own proposal.
 - No run starts with more than 1000 voters. That 1000 are accepted, and that more are refused at once with exit code 2, is only tested.
-- No message can make a node panic or loop forever. This doesn't limit its memory or time: a node keeps every vote and proposal, even for a block or a round that never comes, so a dishonest voter could fill its memory. Its requests name every missing block, so they grow too, as they do under `--tactic scatter` while it's cut off. And it answers any request in full, even for the whole history.
+- No message can make a node panic or loop forever. Its memory and time have no limit, though. It keeps every vote and proposal, even for a block or a round that never comes, so a dishonest voter could fill its memory. Its requests name every missing block, and it answers any request in full, even for the whole history.
 
-These are proved of an audit, in src/accountability.stet, audit.stet and blame.stet. They cover the blocks and votes once they've been read. Writing and reading a log's text, and printing the audit, are only tested.
-- **The audit of a recorded run never blames an honest voter, however many lie,** and finalizes every block that any node did.
-- **In any log whose finalized blocks conflict, the blamed voters hold at least a third of the weight,** with or without `--since`. A conflict is reported just when two finalized blocks aren't on one path, and names two such blocks.
+These are proved of an audit, in src/accountability.stet, audit.stet and blame.stet. They cover the blocks and votes once they've been read. Writing and reading a log's text, printing the audit and its exit code are only tested.
+- **The audit of a recorded run's whole log never blames an honest voter, however many lie,** and finalizes every block that any node did. It may finalize more, so with a third or more dishonest it can find a conflict that the run didn't report. A log that's cut inside its last number is read as if it were whole, which can blame an honest voter or show a false conflict.
+- **In any log whose finalized blocks conflict, the blamed voters hold at least a third of the weight,** with or without `--since`. With it, they needn't be the voters who caused the conflict.
+- A conflict is reported just when two finalized blocks aren't on one path, and names two such blocks.
 - **Reordering or repeating a log's blocks and votes never changes its audit.**
 - An audit knows just the blocks that the log links to genesis, and counts just the votes for them. It finalizes just the blocks that some round has enough precommits for, each with the earliest such round.
-- Without `--since`, a voter is blamed just when it cast a double vote, or one that the nodes' own rule doesn't justify, and the right one of those is named. That this rule is the one that's worded above is only tested, against a plain version.
-- **`--since` never gets a voter blamed who isn't blamed without it, and an excused offense never hides a later one.** A voter with an offense in round R or later is blamed for the right one of those. Any other voter is excused, except just when a conflict would then blame under a third. The blocks, votes, finalized rounds, counts and conflict are the same for every R.
+- Without `--since`, a voter is blamed for its earliest double vote, or else for its earliest unfounded one, and for nothing else. So a voter who stays silent, or passes over the longest branch, isn't blamed for that. The proof has its own definition of "unfounded", and that it matches the wording above is only tested.
+- **`--since` never gets a voter blamed who isn't blamed without it, and an excused offense never hides a later one.** A voter with any offense in round R or later is blamed for one of those, chosen in the same way. Every other voter is excused, unless that would leave a conflict with under a third of the weight blamed. The tree, the counts and the conflict are the same for every R.
 
 ## What's checked at run time
 There's no cryptography. In place of hashes and signatures, each delivery is checked against a record of what was really written and signed, including what honest nodes pass on. So the safety proof takes it that nobody can forge a member's vote, or attach a block to the written history where it wasn't written.
