@@ -584,6 +584,69 @@ test "a log that's wrong or can't be read is refused like a wrong option" with s
   })
 }
 
+// Its last vote is for #30, and #3 is on another branch.
+const whole_log = """
+  weights 10,1,1
+  block 3 0
+  block 4 0
+  block 30 4
+  prevote 1 0 4
+  precommit 1 0 4
+  prevote 2 0 30
+  precommit 2 0 30
+
+  """
+
+test "a log that's cut inside its last line is refused, from a file or standard input"
+    with scenarios {
+  cut = whole_log.first_bytes(whole_log.size - each(1, 2, 12))
+  refusal = refusal_of("line 8: it doesn't end with a newline, so the log may have been cut short")
+  with_tool(() => {
+    write_file("votes.log", cut)
+    expect run_command("--audit votes.log") == refusal
+    expect run_command("--audit -", input: cut) == refusal
+  })
+}
+
+test "an earlier bad line is refused ahead of a missing newline" with scenarios {
+  with_tool(() => {
+    write_file("votes.log", "weights 1,1,1\nblock 1 0\nprevote 1 3 1\nprevote 1 0 1")
+    expect run_command("--audit votes.log")
+      == refusal_of("line 3: this voter doesn't exist (the first voter is 0)")
+  })
+}
+
+test "a log may end in a comment with no newline" with scenarios {
+  log = whole_log.replace("\n", "\r\n") + "# more to co"
+  with_tool(() => {
+    result = run_command("--audit -", input: log)
+    expect result.exit_code == 0 and result.stdout == """
+      With 3 voters, a block needs a weight of 9 out of 12.
+
+      block   round  prevotes         precommits
+      ● #0
+      ├─○ #3      1  ··········  0    ··········  0
+      ● #4        1  ████████·· 10 ✓  ████████·· 10 ✓
+      ● #30       2  ████████·· 10 ✓  ████████·· 10 ✓
+
+      ● finalized  ○ not finalized  ✓ enough weight
+      A double vote counts once, for every block.
+
+      voter  weight
+          0      10  is not blamed
+          1       1  is not blamed
+          2       1  is not blamed
+
+      Blocks: 3 known, 2 finalized.
+      Waiting votes: 0.
+      Missing blocks: none.
+      Blamed weight: 0 of 12, which is under a third.
+      All finalized blocks lie on one path.
+
+      """
+  })
+}
+
 test "a run's options can't go with --audit, even if they have their defaults" with scenarios {
   other = each(
     "--voters 7",
