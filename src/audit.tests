@@ -1,5 +1,5 @@
 import random
-import ./committee { Voter }
+import ./committee { Voter, Weight }
 import ./fixtures { committee_of, log_of, parse_log }
 import ./log_format { format_log }
 import ./network { Conditions, Partition }
@@ -182,4 +182,35 @@ test "the audit of a recorded run blames only liars, and finalizes all that the 
   expect audit.conflict() is not none or cluster.conflict() is none
   expect audit.view.tree == cluster.world.tree
   expect audit.waiting_count == 0 and audit.missing.is_empty()
+}
+
+test "a recorded log that's cut at any byte is refused, or else blames no honest voter" {
+  set_time_limit(120s)
+  weights: List<Weight> = each([10, 1, 1], [1, 1, 1], [1, 1, 10])
+  simulation = run(Scenario {
+    committee: committee_of(weights),
+    conditions: Conditions { max_delay: 3, loss: each(0, 20) },
+    ticks: 50,
+    block_interval: 2,
+    forks: 50,
+    seed: each(0..3),
+    double_voters: each([], [2]),
+    tactic: each(Tactic.echo, :scatter),
+  })
+
+  text = format_log(VoteLog.of(simulation.cluster.world))
+  for size in 1..=text.size {
+    cut = text.first_bytes(size)
+    log = parse_log(cut) catch _ {
+      expect not cut.ends_with("\n")
+      continue
+    }
+
+    for voter, offense in Audit.of(log).offenses {
+      expect offense is none or not simulation.cluster.is_honest(voter)
+    }
+
+    // Nothing is read that wasn't written.
+    expect format_log(log) == cut
+  }
 }
