@@ -19,7 +19,8 @@
 13. Reordering or repeating a log's blocks and votes never changes its audit.
 14. `--since` never gets a voter blamed who isn't blamed without it.
 15. An excused offense never hides a later one.
-16. Without `--since`, every run and audit prints what it did before that option was added.
+16. Without `--since`, every run and audit prints what it did before that option was added, apart from refusing a last line with no newline.
+17. The audit of a recorded log that's cut at any byte either refuses it or blames no honest voter.
 
 ## Other rules
 - Enough support is strictly more than two thirds of the total weight.
@@ -39,7 +40,7 @@
 - Double voters see each honest vote as it's cast, and answer just that voter: with the same block (`echo`), with a random one that's no older than that voter's finalized block (`scatter`), or not at all (`silent`). They write no blocks, propose nothing and answer no requests.
 - A run may have a third or more of the weight dishonest, to show what goes wrong, but one voter has to be honest.
 - Counts of ticks have to fit in 32 bits, and the total weight in 63.
-- In a log, any ASCII white space separates words, and may come before a `#`. A comment takes a whole line, and needn't be UTF-8. Numbers have no sign, and may have leading zeros.
+- In a log, any ASCII white space separates words, and may come before a `#`. A comment takes a whole line, and needn't be UTF-8. Numbers have no sign, and may have leading zeros. A byte order mark at the very start is skipped.
 - A second `weights` line is refused even if it's the same as the first.
 - In an audit too, a double voter counts for every known block. So a round in which over two thirds of the weight precommits twice finalizes them all.
 - Only a known block can be the P that founds a vote.

@@ -67,6 +67,8 @@ A log has these lines, apart from blank ones and those that start with `#`:
 
 `weights` comes first, once, with the limits of `--weights`. The rest may come in any order, and may repeat. Genesis is 0, and has no line. A block has one parent, whose number is lower. Voters start at 0, and rounds at 1. Numbers fit in 63 bits, and may have gaps. The first line that breaks a rule is refused with its number.
 
+The last line has to end with a newline too, unless it's blank or a comment, even in a log that's written by hand. Without one, the log may have been cut short, and `precommit 10 0 3` may be what's left of a vote for #30. Such a line is refused for its missing newline, whatever else is wrong with it.
+
 A block is known if the log links it to genesis. Votes for other blocks wait: they count for nothing, and get nobody blamed. The missing blocks are those that a line names but no line gives. A block is finalized if any one round has enough precommits supporting it, even if no node noticed.
 
 A voter is blamed for its earliest double vote, or else for its earliest **unfounded** one. A precommit is unfounded without enough prevotes supporting its block in its own round. Any vote after round 1 is also unfounded unless the round before has some block P where:
@@ -113,7 +115,7 @@ These are proved of the nodes' own code. They take it that no vote or block is f
 - No message can make a node panic or loop forever. Its memory and time have no limit, though. It keeps every vote and proposal, even for a block or a round that never comes, so a dishonest voter could fill its memory. Its requests name every missing block, and it answers any request in full, even for the whole history.
 
 These are proved of an audit, in src/accountability.stet, audit.stet and blame.stet. They cover the blocks and votes once they've been read. Writing and reading a log's text, printing the audit and its exit code are only tested.
-- **The audit of a recorded run's whole log never blames an honest voter, however many lie,** and finalizes every block that any node did. It may finalize more, so with a third or more dishonest it can find a conflict that the run didn't report. A log that's cut inside its last number is read as if it were whole, which can blame an honest voter or show a false conflict.
+- **The audit of a recorded run's whole log never blames an honest voter, however many lie,** and finalizes every block that any node did. It may finalize more, so with a third or more dishonest it can find a conflict that the run didn't report.
 - **In any log whose finalized blocks conflict, the blamed voters hold at least a third of the weight,** with or without `--since`. With it, they needn't be the voters who caused the conflict.
 - A conflict is reported just when two finalized blocks aren't on one path, and names two such blocks.
 - **Reordering or repeating a log's blocks and votes never changes its audit.**
@@ -132,6 +134,7 @@ These are only tested as well:
 - that a node that was cut off votes again, and can stand in for a voter who leaves. The longest absence that's tried is 25,000 rounds
 - that the votes and proposals that a liar piles up don't slow down other messages
 - what the simulation sends, including each tactic's lies, and how often the writers fork
+- that the audit of a recorded log that's cut at any byte either refuses it or blames no honest voter
 - an audit's count of waiting votes and its missing blocks, that a double vote or a conflict names the lowest blocks, and how long an audit takes
 - the network, the options, the report and the drawing, including that they print what they used to without `--since`
 

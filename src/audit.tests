@@ -146,7 +146,7 @@ test "reordering or repeating a log's lines doesn't change its audit" (seed: Int
   var rng = random.new(seed)
   var entries = lines[1..].flat_map(line => List.filled(rng.between(1, 3), line))
   rng.shuffle(edit entries)
-  expect describe_audit(Audit.of(parse_log("{lines[0]}\n{entries.join("\n")}")), none)
+  expect describe_audit(Audit.of(parse_log("{lines[0]}\n{entries.join("\n")}\n")), none)
     == describe_audit(Audit.of(parse_log(text)), none)
 }
 

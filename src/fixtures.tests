@@ -74,11 +74,11 @@ pub fn plain_support(weights: [Weight], parents: [BlockId], votes: [Vote], block
 
 pub fn parse_log(text: [u8]) -> VoteLog {
   var parser = LogParser()
-  for line in text.split('\n') { parser.add_line(line) }
+  parser.add(text)
   parser.finish()
 }
 
 // Writes a log from entries such as "block 1 0; prevote 1 0 1".
 pub fn log_of(weights: Str, entries: Str) -> VoteLog {
-  parse_log("weights {weights}\n{entries.replace(";", "\n")}")
+  parse_log("weights {weights}\n{entries.replace(";", "\n")}\n")
 }

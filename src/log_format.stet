@@ -28,6 +28,7 @@ pub table Problem  | message: LogLine {
   second_parent    | "this block already has another parent"
   round_zero       | "rounds start at 1"
   unknown_voter    | "this voter doesn't exist (the first voter is 0)"
+  no_newline       | "it doesn't end with a newline, so the log may have been cut short"
 }
 
 pub type LogError = no_weights | bad_line(number: Int, problem: Problem)
@@ -39,9 +40,12 @@ pub fn LogError.message(self) -> LogLine {
   }
 }
 
-// Give it each line in turn, and then call `finish`.
+const byte_order_mark = "\u{feff}"
+
+// Give it the log's bytes, in pieces of any size, and then call `finish`.
 pub type LogParser {
   line_count: Int = 0,
+  unfinished: List<u8> = [],  // What came after the last newline.
   committee: Committee? = none,
   parents: Map<BlockId, BlockId> = Map(),
   votes: List<Vote> = [],
@@ -49,11 +53,22 @@ pub type LogParser {
 
 pub fn LogParser.new() -> LogParser { LogParser {} }
 
-pub fn LogParser.add_line(edit self, line: [u8]) {
+pub fn LogParser.add(edit self, piece: [u8]) {
+  (finished, some(rest)) = piece.cut_last('\n') else return @unfinished.extend(piece)
+  var lines = replace(edit @unfinished, copy rest)
+  lines.extend(finished)
+  for line in lines.split('\n') { @add_line(line, has_newline: true) }
+}
+
+fn LogParser.add_line(edit self, line: [u8], has_newline: Bool) {
   @line_count += 1
-  words = line.words().list()
+  text = if @line_count == 1 { line.strip_prefix(byte_order_mark) else line } else { line }
+  words = text.words().list()
   kind = words.first() else return
   if kind.starts_with("#") { return }
+
+  // What's left of a line that was cut short may look like another vote.
+  if not has_newline { fail LogError.bad_line(@line_count, :no_newline) }
   @add_entry(kind, words[1..]) catch problem { fail LogError.bad_line(@line_count, problem) }
 }
 
@@ -82,6 +97,7 @@ fn LogParser.add_vote(edit self, step: Step, fields: [[u8]]) {
 }
 
 pub fn LogParser.finish(take self) -> VoteLog {
+  @add_line(replace(edit @unfinished, []), has_newline: false)
   committee = take @committee else fail LogError.no_weights
   VoteLog(committee, @parents.map((id, parent) => Block { id, parent }), take @votes)
 }

@@ -4,7 +4,7 @@ test "lines may come in any order and repeat, among comments and blank lines" {
   log = parse_log(concat([
     "# A comment\n\n \t\nweights 3,2\r\nprecommit 2 1 9\n  #block 9 1\n#",
     [0xff],
-    "\nblock 9 4\nprevote 2 1 9\n  block\t04  0 \nblock 9 4\nprecommit 2 1 9",
+    "\nblock 9 4\nprevote 2 1 9\n  block\t04  0 \nblock 9 4\nprecommit 2 1 9\n",
   ]))
 
   expect format_log(log) == "weights 3,2\nblock 4 0\nblock 9 4\nprevote 2 1 9\nprecommit 2 1 9\n"
@@ -24,11 +24,11 @@ test "a log needs weights, which come first" {
 }
 
 test "the weights have the limits of --weights" {
-  expect parse_log("weights 1{",1".repeat(999)}").committee.voter_count() == 1000
-  expect parse_log("weights 1{",1".repeat(1000)}") fails :bad_line(1, :too_many_voters)
-  expect parse_log("weights 9223372036854775807,1") fails :bad_line(1, :too_heavy)
+  expect parse_log("weights 1{",1".repeat(999)}\n").committee.voter_count() == 1000
+  expect parse_log("weights 1{",1".repeat(1000)}\n") fails :bad_line(1, :too_many_voters)
+  expect parse_log("weights 9223372036854775807,1\n") fails :bad_line(1, :too_heavy)
   expect parse_log(
-    "weights {each("", "0", "1,", "1,,1", "1, 1", "-1", "9223372036854775808")}"
+    "weights {each("", "0", "1,", "1,,1", "1, 1", "-1", "9223372036854775808")}\n"
   ) fails :bad_line(1, :bad_weights)
 }
 
@@ -58,9 +58,35 @@ test "the first line that breaks a rule is refused, with its number" {
   ) fails :bad_line(5, found) and found == problem
 }
 
+test "a last line with no newline is refused for that, whatever else is wrong with it" {
+  line = each("block 1 0", "block 1 0 ", "block 1 0\r", "block 0 1", "weights 1", "preco")
+  expect parse_log("weights 1\n\n{line}") fails :bad_line(3, :no_newline)
+  expect parse_log(line) fails :bad_line(1, :no_newline)
+}
+
+test "a blank line or a comment needs no newline" {
+  line = each(" \t", "\r", "#", "  # block 1")
+  expect format_log(parse_log("weights 1\n{line}")) == "weights 1\n"
+  expect parse_log(line) fails :no_weights
+}
+
+test "a byte order mark is only skipped at the very start" {
+  expect format_log(parse_log("\u{feff}weights 1\n")) == "weights 1\n"
+  expect parse_log(each("\u{feff}", "\u{feff}# more to co")) fails :no_weights
+  expect parse_log("\n\u{feff}weights 1\n") fails :bad_line(2, :unknown_kind)
+}
+
+test "a log may come in pieces of any size" {
+  text = "\u{feff}weights 3,2\r\n\n# A comment\nblock 40 0\nprevote 2 1 40\n"
+  var parser = LogParser()
+  for piece in text.bytes.chunks(each(1..=text.size)) { parser.add(piece) }
+  expect parser.line_count == 5
+  expect format_log(parser.finish()) == "weights 3,2\nblock 40 0\nprevote 2 1 40\n"
+}
+
 test "any bytes are a log or an error" (bytes: List<u8>) {
   start = each("", "weights ", "weights 1\n", "weights 1\nblock ", "weights 1\nprevote 1 ")
-  _ = parse_log(concat([start, bytes])) catch _ {}
+  _ = parse_log(concat([start, bytes, each("", "\n")])) catch _ {}
 }
 
 test "a log reads back as it was written" (blocks: List<Block>, votes: List<Vote>) {

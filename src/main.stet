@@ -55,7 +55,7 @@ fn run_audit(path: Path?, only_round: Round?, since: Round?) -> u8 {
 
 fn read_log(path: Path?) -> VoteLog {
   var parser = LogParser()
-  io.reader_or_stdin(path).each_line(line => parser.add_line(line))
+  for piece in io.reader_or_stdin(path) { parser.add(piece) }
   parser.finish()
 }
 

@@ -308,6 +308,7 @@ test "an audit of a log that's out of order, in which a voter leaves a block tha
     prevote 2 1 30
     prevote 2 2 30
     prevote 2 3 30
+
     """
 
   with_tool(() => {
@@ -365,6 +366,7 @@ test "an audit names the double voters behind a conflict" with scenarios {
     precommit 1 3 2
     prevote 2 0 3
     prevote 2 1 4
+
     """
 
   with_tool(() => {
@@ -419,6 +421,7 @@ test "an audit of standard input names the unfounded votes behind a conflict" wi
     precommit 2 1 4
     precommit 2 2 4
     precommit 2 3 4
+
     """
 
   with_tool(() => {
@@ -470,6 +473,7 @@ test "an audit counts waiting votes, and lists the missing blocks" with scenario
     precommit 1 4 2
     precommit 9000000000000000000 4 2
     precommit 9000000000000000000 4 1
+
     """
 
   with_tool(() => {
@@ -707,6 +711,7 @@ const failover_log = """
   precommit 2 1 3
   precommit 2 2 3
   precommit 2 3 3
+
   """
 
 test "--since excuses an earlier double vote" with scenarios {
@@ -855,6 +860,7 @@ const relapse_log = """
   precommit 3 1 4
   precommit 3 2 4
   precommit 3 3 5
+
   """
 
 test "--since shows the unfounded vote that an earlier double vote hid" with scenarios {
@@ -943,6 +949,7 @@ test "an excused double vote still counts for every block, and --round may go wi
     prevote 2 1 3
     prevote 2 2 2
     prevote 2 3 3
+
     """
 
   with_tool(() => {
@@ -1010,6 +1017,7 @@ test "--since shows a later double vote ahead of an unfounded one" with scenario
     precommit 3 3 4
     precommit 3 3 3
     prevote 3 2 9
+
     """
 
   with_tool(() => {
