@@ -797,33 +797,66 @@ test "--since without --audit is refused before anything runs" with scenarios {
   })
 }
 
+// The audit of README.md's run.log ends like this, whatever round --since is given.
+fn conflict_ending(blamed_weight: Int) -> Text {
+  """
+
+    Blocks: 5 known, 3 finalized.
+    Waiting votes: 0.
+    Missing blocks: none.
+    Nobody is excused, because finalized blocks conflict.
+    Blamed weight since round 1: {blamed_weight} of 4, which is a third or more.
+    CONFLICT: #1 and #2 are both finalized.
+
+    """
+}
+
 test "--since can't excuse the voters behind a conflict" with scenarios {
+  (since, offense) =
+    each((1, "round 1: #0 and #1"), (2, "round 2: #1 and #3"), (3, "round 1: #0 and #1"))
+
   with_tool(() => {
     _ = run_command("{split_run} --seed 3 --ticks 45 --record run.log")
-    explained = run_command("--audit run.log --since 2")
-    expect explained.exit_code == 1 and explained.stdout.ends_with("""
-      Missing blocks: none.
-      Blamed weight since round 2: 2 of 4, which is a third or more.
-      CONFLICT: #1 and #2 are both finalized.
-
-      """)
-
-    result = run_command("--audit run.log --since 3")
-    expect result.exit_code == 1 and result.stdout.ends_with("""
+    tree = run_command("--audit run.log").stdout.cut_text("voter  weight").0
+    result = run_command("--audit run.log --since {since}")
+    expect result.exit_code == 1 and result.stdout == tree + """
       voter  weight
           0       1  is not blamed
           1       1  is not blamed
+          2       1  cast a double prevote in {offense}
+          3       1  cast a double prevote in {offense}
+      {conflict_ending(2)}
+      """
+  })
+}
+
+test "newer offenders don't clear the voters behind a conflict" with scenarios {
+  with_tool(() => {
+    _ = run_command("{split_run} --seed 3 --ticks 45 --record run.log")
+    log = read_file("run.log") else panic("the run was recorded")
+    write_file("run.log", log + "prevote 9 0 1\nprevote 9 1 1\n")
+    result = run_command("--audit run.log --since 3")
+    expect result.exit_code == 1 and result.stdout == """
+      With 4 voters, a block needs a weight of 3 out of 4.
+
+      block   round  prevotes        precommits
+      ● #0
+      ├─● #1      1  ███████··· 3 ✓  ███████··· 3 ✓
+      ● #2        2  ███████··· 3 ✓  ███████··· 3 ✓
+      ● #3        2  ███████··· 3 ✓  ███████··· 3 ✓
+      ○ #4        9  ·········· 0    ·········· 0
+      ○ #5        9  ·········· 0    ·········· 0
+
+      ● finalized  ○ not finalized  ✓ enough weight
+      A double vote counts once, for every block.
+
+      voter  weight
+          0       1  cast an unfounded prevote in round 9: #1
+          1       1  cast an unfounded prevote in round 9: #1
           2       1  cast a double prevote in round 1: #0 and #1
           3       1  cast a double prevote in round 1: #0 and #1
-
-      Blocks: 5 known, 3 finalized.
-      Waiting votes: 0.
-      Missing blocks: none.
-      Nobody is excused: the offenses since round 3 don't explain the conflict.
-      Blamed weight since round 1: 2 of 4, which is a third or more.
-      CONFLICT: #1 and #2 are both finalized.
-
-      """)
+      {conflict_ending(4)}
+      """
   })
 }
 
