@@ -162,6 +162,16 @@ pub proof fn excuses_blame_nobody_new(log: VoteLog, since: Round, voter: Voter) 
   }
 }
 
+// Whoever caused a conflict is still named, however much the newer offenders weigh.
+pub proof fn a_conflict_excuses_nobody(log: VoteLog, since: Round, voter: Voter) {
+  require voter < log.committee.weights.size
+
+  spec audit = Audit.of(log, since)
+  claim if audit.conflict() is not none {
+    (audit.offenses[voter] is none) == (Audit.of(log).offenses[voter] is none)
+  }
+}
+
 // Whatever the voter did earlier, and whether or not excuses are refused.
 pub proof fn no_later_offense_is_hidden(audit: Audit, voter: Voter, poll: Poll) {
   require poll.round >= audit.since, offense_in(audit.view, poll, voter) is not none
