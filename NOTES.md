@@ -1,7 +1,7 @@
 # Notes
 
 ## Open questions
-- **May `--since` excuse the voters behind a conflict?** Its ticket excuses every offense before round R, which could leave a conflict with nobody blamed. That breaks rule 12, which the ticket doesn't name, so rule 12 is kept on just those logs (see `--since` below). If the rule is only meant for an audit without `--since`, that exception can go.
+None.
 
 ## Rules that must always hold
 1. With under a third of the weight dishonest, all finalized blocks lie on one path, whatever the network does.
@@ -21,6 +21,7 @@
 15. An excused offense never hides a later one.
 16. Without `--since`, every run and audit prints what it did before that option was added, apart from refusing a last line with no newline.
 17. The audit of a recorded log that's cut at any byte either refuses it or blames no honest voter.
+18. When finalized blocks conflict, `--since` blames just the voters who are blamed without it.
 
 ## Other rules
 - Enough support is strictly more than two thirds of the total weight.
@@ -46,4 +47,3 @@
 - Only a known block can be the P that founds a vote.
 - `--record` replaces FILE all at once, and does so before the report is printed. If FILE can't be written, the exit code is 3 even after a conflict. `--record -` is a wrong option.
 - `--audit` refuses any option but `--round` and `--since`, even one that's given its default value. The message still names only `--round`, because of rule 16.
-- `--since R` excuses the offenses of rounds before R, and changes nothing but who is blamed for what. But if finalized blocks conflict, and the voters with an offense in round R or later hold under a third of the weight, nobody is excused. Those voters still show that offense, and the others show what they would without `--since`. The report says so, and gives the blamed weight since round 1.

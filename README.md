@@ -84,13 +84,13 @@ A double voter counts toward each of these sums.
 
     Blamed weight since round 2: 1 of 4, which is under a third.
 
-There's one exception, since a conflict always has to blame a third of the weight. If finalized blocks conflict and the offenders since round R hold less than that, nobody is excused. They still show their new offenses, and the other voters show their old ones. With `--since 3`, the audit above ends with:
+There's one exception. If finalized blocks conflict, nobody is excused, so the same voters are blamed as without `--since`. Those with an offense in round R or later still show it, and the others show their old ones. For any R, even 1, the audit above then ends with:
 
-    Nobody is excused: the offenses since round 3 don't explain the conflict.
+    Nobody is excused, because finalized blocks conflict.
     Blamed weight since round 1: 2 of 4, which is a third or more.
     CONFLICT: #1 and #2 are both finalized.
 
-The log of a 200,000-tick run with seven voters takes under a second to audit with the other options left alone, and up to about five with `--delay 1` and a history that splits. When `--since` can't excuse anyone, the rounds from R on are judged twice. Some hand-made logs cost far more than their size:
+The log of a 200,000-tick run with seven voters takes under a second to audit with the other options left alone, and up to about five with `--delay 1` and a history that splits. With `--since` and a conflict, the rounds from R on are judged twice. Some hand-made logs cost far more than their size:
 - Each step that has any vote takes memory for every voter. With 1000 voters, 50,000 rounds of one vote each take 800 MB.
 - Time grows with the square of the number of branches voted for in one step. If 1000 voters each pick their own, far apart, a round takes ten seconds.
 - After a round in which over two thirds of the weight prevotes twice, every branch's tip may have to be tried as P.
@@ -116,12 +116,12 @@ These are proved of the nodes' own code. They take it that no vote or block is f
 
 These are proved of an audit, in src/accountability.stet, audit.stet and blame.stet. They cover the blocks and votes once they've been read. Writing and reading a log's text, printing the audit and its exit code are only tested.
 - **The audit of a recorded run's whole log never blames an honest voter, however many lie,** and finalizes every block that any node did. It may finalize more, so with a third or more dishonest it can find a conflict that the run didn't report.
-- **In any log whose finalized blocks conflict, the blamed voters hold at least a third of the weight,** with or without `--since`. With it, they needn't be the voters who caused the conflict.
+- **In any log whose finalized blocks conflict, the blamed voters hold at least a third of the weight,** and **`--since` blames just the voters who are blamed without it.**
 - A conflict is reported just when two finalized blocks aren't on one path, and names two such blocks.
 - **Reordering or repeating a log's blocks and votes never changes its audit.**
 - An audit knows just the blocks that the log links to genesis, and counts just the votes for them. It finalizes just the blocks that some round has enough precommits for, each with the earliest such round.
 - Without `--since`, a voter is blamed for its earliest double vote, or else for its earliest unfounded one, and for nothing else. So a voter who stays silent, or passes over the longest branch, isn't blamed for that. The proof has its own definition of "unfounded", and that it matches the wording above is only tested.
-- **`--since` never gets a voter blamed who isn't blamed without it, and an excused offense never hides a later one.** A voter with any offense in round R or later is blamed for one of those, chosen in the same way. Every other voter is excused, unless that would leave a conflict with under a third of the weight blamed. The tree, the counts and the conflict are the same for every R.
+- **`--since` never gets a voter blamed who isn't blamed without it, and an excused offense never hides a later one.** A voter with any offense in round R or later is blamed for one of those, chosen in the same way. Every other voter is excused, unless finalized blocks conflict, and then it shows what it would without `--since`. The tree, the counts and the conflict are the same for every R.
 
 ## What's checked at run time
 There's no cryptography. In place of hashes and signatures, each delivery is checked against a record of what was really written and signed, including what honest nodes pass on. So the safety proof takes it that nobody can forge a member's vote, or attach a block to the written history where it wasn't written.

@@ -107,8 +107,7 @@ pub proof fn a_conflict_blames_a_third(audit: Audit) {
   view = audit.view
   blamed = blamed_voters(audit, audit.offenses.size)
 
-  // An audit only excuses anyone in a conflict if the later offenders hold a third by themselves.
-  if audit.since > 1 and not audit.refuses_excuses { return }
+  if audit.conflict() is none { return }
 
   // The log is a lawful world if the blamed voters are taken as the dishonest ones.
   prove is_lawful(view, blamed)
@@ -172,7 +171,7 @@ pub proof fn a_conflict_excuses_nobody(log: VoteLog, since: Round, voter: Voter)
   }
 }
 
-// Whatever the voter did earlier, and whether or not excuses are refused.
+// Whatever the voter did earlier, and whether or not there's a conflict.
 pub proof fn no_later_offense_is_hidden(audit: Audit, voter: Voter, poll: Poll) {
   require poll.round >= audit.since, offense_in(audit.view, poll, voter) is not none
   claim audit.offenses[voter] is some(:double(named, _, _) | :unfounded(named, _))

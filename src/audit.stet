@@ -1,7 +1,6 @@
 // What a log shows: which blocks are finalized, whether they conflict, and who is to blame.
 import ./backing { backing_of }
 import ./blame { Offense, find_offenses, is_clean_since, is_first_offense }
-import ./committee { Committee }
 import ./node { Finality, is_final }
 import ./tree { BlockId, Tree, genesis }
 import ./view { Poll, Round, View }
@@ -10,19 +9,16 @@ import ./vote_log { VoteLog }
 pub type Audit {
   pub readonly view: View,
   pub readonly finalized: Map<BlockId, Round>,  // The earliest round for each, without genesis.
-  pub readonly since: Round,                    // The offenses of earlier rounds are excused,
-  pub readonly refuses_excuses: Bool,           // unless a conflict would go unexplained.
-  pub readonly offenses: List<Offense?>,        // In the committee's order.
+  pub readonly since: Round,  // Earlier offenses are excused, unless there's a conflict.
+  pub readonly offenses: List<Offense?>,  // In the committee's order.
   pub readonly waiting_count: Size,
   pub readonly missing: List<BlockId>,
 }
   claim @offenses.size == @view.committee.weights.size
-  claim @refuses_excuses
-    == (@since > 1 and not is_one_path(@view.tree, @finalized) and few_offend_since(@view, @since))
 
-  // Even when excuses are refused, an old offense doesn't hide a new one.
+  // Even in a conflict, an old offense doesn't hide a new one.
   claim every voter, offense in @offenses {
-    if @refuses_excuses and is_clean_since(@view, voter, @since) {
+    if not is_one_path(@view.tree, @finalized) and is_clean_since(@view, voter, @since) {
       is_first_offense(@view, voter, 1, offense)
     } else {
       is_first_offense(@view, voter, @since, offense)
@@ -36,12 +32,6 @@ spec fn is_one_path(tree: Tree, finalized: Map<BlockId, Round>) -> Bool {
   every a, _ in finalized {
     every b, _ in finalized { tree.on_one_path(a, b) }
   }
-}
-
-// The voters with an offense in that round or later hold under a third of the weight.
-spec fn few_offend_since(view: View, since: Round) -> Bool {
-  3 * view.committee.weight_of(voter => not is_clean_since(view, voter, since))
-    < view.committee.total
 }
 
 spec fn has_only_final_blocks(view: View, finalized: Map<BlockId, Round>) -> Bool {
@@ -78,11 +68,8 @@ pub fn Audit.of(log: VoteLog, since: Round = 1) -> Audit {
   finalized = find_finalized(view)
   var offenses = find_offenses(view, since)
 
-  // A conflict always has to blame a third of the weight, however long ago the offenses were.
-  refuses_excuses = since > 1
-    and 3 * i128(weigh_blamed(view.committee, offenses)) < view.committee.total
-    and find_conflict(view.tree, finalized) is not none
-  if refuses_excuses {
+  // The voters behind a conflict are named, however long ago their offenses were.
+  if since > 1 and find_conflict(view.tree, finalized) is not none {
     for voter, earliest in find_offenses(view) {
       if offenses[voter] is none { offenses[voter] = earliest }
     }
@@ -90,7 +77,7 @@ pub fn Audit.of(log: VoteLog, since: Round = 1) -> Audit {
 
   waiting_count = count_waiting(log, view)
   missing = log.missing_blocks()
-  Audit { view, finalized, since, refuses_excuses, offenses, waiting_count, missing }
+  Audit { view, finalized, since, offenses, waiting_count, missing }
 }
 
 fn count_waiting(log: VoteLog, view: View) -> Size {
@@ -223,13 +210,7 @@ proof fn ancestors_are_listed(
 pub fn Audit.blamed_weight(self) -> Int {
   claim result == @view.committee.weight_of(voter => @offenses.get(voter) is some(some(_)))
 
-  weigh_blamed(@view.committee, @offenses)
-}
-
-fn weigh_blamed(committee: Committee, offenses: [Offense?]) -> Int {
-  proved require offenses.size == committee.weights.size
-
-  committee.weigh(voter => offenses[voter] is not none)
+  @view.committee.weigh(voter => @offenses[voter] is not none)
 }
 
 pub fn Audit.conflict(self) -> (BlockId, BlockId)? {

@@ -65,15 +65,9 @@ const old_conflict = "block 1 0; block 2 0;"
 
 const late_prevotes = Poll { round: 5, step: :prevote }
 
-test "old offenses are excused in a conflict if the new offenders hold exactly a third" {
-  audit = audit_of("6,1,2", old_conflict, since: 2)
-  expect audit.conflict() == (1, 2) and not audit.refuses_excuses
-  expect audit.offenses == [none, :unfounded(late_prevotes, 1), :unfounded(late_prevotes, 2)]
-}
-
-test "nobody is excused if a conflict would blame under a third, but new offenses still show" {
-  audit = audit_of("7,1,2", old_conflict, since: 2)
-  expect audit.conflict() == (1, 2) and audit.refuses_excuses
+test "nobody is excused in a conflict, whatever the new offenders weigh, but new offenses show" {
+  audit = audit_of(each("7,1,2", "6,1,2", "1,8,2"), old_conflict, since: 2)
+  expect audit.conflict() == (1, 2)
   expect audit.offenses == [
     :double(Poll { round: 1, step: :precommit }, 1, 2),
     :unfounded(late_prevotes, 1),
@@ -120,9 +114,7 @@ test "an audit since any round matches a plain reading too, and only changes the
 
       voters = List.filled_by(plain.weights.size, voter => voter)
       recent = voters.map(voter => plain.offense(voter, since))
-      weight = voters.filter(voter => recent[voter] is not none).sum(voter => plain.weights[voter])
-      is_refused = full.conflict() is not none and 3 * weight < plain.weights.sum()
-      expect audit.refuses_excuses == is_refused
+      is_refused = full.conflict() is not none
       expect audit.conflict() is none or 3 * audit.blamed_weight() >= plain.weights.sum()
       if is_refused { refused_count += 1 }
 
@@ -131,6 +123,7 @@ test "an audit since any round matches a plain reading too, and only changes the
         expect offense
           == if is_refused and recent[voter] is none { earliest } else { recent[voter] }
         expect offense is none or earliest is not none
+        expect audit.conflict() is none or (offense is none) == (earliest is none)
         if offense is none and earliest is not none { excused_count += 1 }
         if offense is not none and offense != earliest { uncovered_count += 1 }
       }

@@ -115,18 +115,14 @@ fn describe_offense(offense: Offense?) -> Text {
   }
 }
 
-fn describe_blamed_weight(audit: Audit, shows_since: Bool) -> Text {
+fn describe_blamed_weight(audit: Audit, shows_since: Bool, has_conflict: Bool) -> Text {
   share = describe_share(audit.view.committee, audit.blamed_weight())
-  if audit.refuses_excuses {
+  if not shows_since { return "Blamed weight: {share}." }
+  if not has_conflict { return "Blamed weight since round {audit.since}: {share}." }
+  """
+    Nobody is excused, because finalized blocks conflict.
+    Blamed weight since round 1: {share}.
     """
-      Nobody is excused: the offenses since round {audit.since} don't explain the conflict.
-      Blamed weight since round 1: {share}.
-      """
-  } else if shows_since {
-    "Blamed weight since round {audit.since}: {share}."
-  } else {
-    "Blamed weight: {share}."
-  }
 }
 
 fn describe_findings(audit: Audit, shows_since: Bool) -> Text {
@@ -136,7 +132,8 @@ fn describe_findings(audit: Audit, shows_since: Bool) -> Text {
     audit.missing.map(id => "#{id}").join(", ")
   }
 
-  verdict = if audit.conflict() is some((a, b)) {
+  conflict = audit.conflict()
+  verdict = if conflict is some((a, b)) {
     "CONFLICT: #{a} and #{b} are both finalized."
   } else {
     no_conflict
@@ -146,7 +143,7 @@ fn describe_findings(audit: Audit, shows_since: Bool) -> Text {
     Blocks: {audit.view.tree.blocks().size} known, {audit.finalized.size} finalized.
     Waiting votes: {audit.waiting_count}.
     Missing blocks: {missing}.
-    {describe_blamed_weight(audit, shows_since)}
+    {describe_blamed_weight(audit, shows_since, has_conflict: conflict is not none)}
     {verdict}
 
     """

@@ -77,7 +77,8 @@ for split in '3 4-6 0-1/2-3' '5 2-6 0/1'; do
 
   # The liars keep offending, and can't be excused even from beyond the last round.
   expect_exit 1 --audit run.log --since 5000
-  expect_line "Blamed weight since round 5000: $liar_count of 7, which is a third or more."
+  expect_line 'Nobody is excused, because finalized blocks conflict.'
+  expect_line "Blamed weight since round 1: $liar_count of 7, which is a third or more."
   grep -qF '6       1  cast a double prevote in round 5000:' out
   expect_exit 1 --audit run.log --since 9223372036854775807
   expect_line "Blamed weight since round 1: $liar_count of 7, which is a third or more."
