@@ -670,9 +670,9 @@ test "a run's options can't go with --audit, even if they have their defaults" w
   with_tool(() => {
     write_file("votes.log", "weights 1\n")
     expect run_command("--audit votes.log {other}")
-      == refusal_of("only --round may go with --audit")
+      == refusal_of("only --round and --since may go with --audit")
     expect run_command("--audit votes.log --since 2 {other}")
-      == refusal_of("only --round may go with --audit")
+      == refusal_of("only --round and --since may go with --audit")
     expect run_command("--round=2 --audit=votes.log").exit_code == 0
     expect run_command("--since=2 --round=2 --audit=votes.log").exit_code == 0
   })
