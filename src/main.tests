@@ -678,6 +678,25 @@ test "a run's options can't go with --audit, even if they have their defaults" w
   })
 }
 
+test "the refusal names just the options in --help that may go with --audit" with scenarios {
+  with_tool(() => {
+    write_file("votes.log", "weights 1\n")
+    refusal = run_command("--audit votes.log --seed 1").stderr
+    options = run_command("--help").stdout.lines().filter_map(line => line.words().first())
+    others = options.filter(option => option.starts_with("--") and option != "--audit")
+    expect others.has("--since") and others.has("--seed")
+    for option in others {
+      value = if option == "--tactic" { "echo" } else { "1" }
+      result = run_command("--audit votes.log {option} {value}")
+      expect if refusal.words().has(option) {
+        result.exit_code == 0
+      } else {
+        result.stderr == refusal
+      }
+    }
+  })
+}
+
 test "--help describes --record, --audit and --since" with scenarios {
   option = each("--record FILE", "--audit FILE", "--since R")
   with_tool(() => {
