@@ -19,7 +19,7 @@ None.
 13. Reordering or repeating a log's blocks and votes never changes its audit.
 14. `--since` never gets a voter blamed who isn't blamed without it.
 15. An excused offense never hides a later one.
-16. Without `--since`, every run and audit prints what it did before that option was added, apart from refusing a last line with no newline.
+16. Without `--since`, every run and audit prints what it did before that option was added, apart from refusing a last line with no newline, and naming `--since` among the options that may go with `--audit`.
 17. The audit of a recorded log that's cut at any byte either refuses it or blames no honest voter.
 18. When finalized blocks conflict, `--since` blames just the voters who are blamed without it.
 
@@ -46,4 +46,4 @@ None.
 - In an audit too, a double voter counts for every known block. So a round in which over two thirds of the weight precommits twice finalizes them all.
 - Only a known block can be the P that founds a vote.
 - `--record` replaces FILE all at once, and does so before the report is printed. If FILE can't be written, the exit code is 3 even after a conflict. `--record -` is a wrong option.
-- `--audit` refuses any option but `--round` and `--since`, even one that's given its default value. The message still names only `--round`, because of rule 16.
+- `--audit` refuses any option but `--round` and `--since`, even one that's given its default value.

@@ -54,7 +54,7 @@ pub table Mistake  | message: LogLine {
   backward_ticks   | "a partition has to heal after it begins"
   in_two_groups    | "a voter can only be in one group of a partition"
   nobody_is_honest | "at least one voter has to be honest"
-  not_for_an_audit | "only --round may go with --audit"
+  not_for_an_audit | "only --round and --since may go with --audit"
   not_for_a_run    | "--since only goes with --audit"
 }
 
