@@ -276,6 +276,14 @@ test "a node that has votes waiting also asks its peer for their blocks" {
   expect count > 0
 }
 
+test "messages stay short though one voter finalizes blocks that the others lack" {
+  watch(Scenario { ..calm([10, 1, 1], 600), block_interval: 1 }, scene => {
+    for envelope in scene.sent {
+      if envelope.message is :blocks(blocks) { expect blocks.size <= 30 }
+    }
+  })
+}
+
 test "the seed decides both the writers' forks and the network's delays" {
   var block_counts = Set<BlockId>(), delays = Set<List<Int>>()
   for seed in 0..5 {

@@ -1,0 +1,18 @@
+#!/bin/sh
+# Long runs of the built program, $PROGRAM, in which no node stalls for long. Each takes seconds, and
+# would take minutes if its time grew with the square of its length.
+set -eu
+ulimit -t 60
+
+# Runs a scenario, and checks its exit code and the checksum and size of its whole report.
+expect_report() {
+  expected="$1 $2"
+  shift 2
+  code=0
+  "$PROGRAM" "$@" > out || code=$?
+  found="$code $(cksum < out)"
+  [ "$found" = "$expected" ] || { echo "$*: expected '$expected', but got '$found'"; exit 1; }
+}
+
+# Voter 0 finalizes blocks that the others don't have yet.
+expect_report 0 '1069868052 23445045' --weights 10,1,1 --block-interval 1 --loss 30 --ticks 200000
