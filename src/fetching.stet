@@ -1,6 +1,6 @@
 // Why a node gets the votes and blocks that it missed from any peer that has them. The program
 // calls nothing here.
-import ./node { Node, has_taken_in }
+import ./node { Message, Node, has_taken_in }
 import ./tree { Block, BlockId, Tree }
 import ./view { Vote }
 
@@ -40,6 +40,27 @@ pub fn one_fetch_is_enough(edit asker: Node, edit peer: Node, world: ProofOnly<T
   } by {
     is_joined_on(world, source, before, asker.view.tree, blocks, wanted, known, id)
   }
+}
+
+// The asker makes a request, on hearing a message or else unprompted, and the peer replies. However
+// their trees differ, no block is sent that the asker had, so a reply doesn't grow with the
+// history.
+pub fn only_missing_blocks_are_sent(
+  edit asker: Node,
+  edit peer: Node,
+  heard: Message?,
+) -> Message? {
+  claim if result is some(:blocks(blocks)) {
+    every block in blocks { not asker.view.tree.has(block.id) }
+  }
+
+  request = if heard is some(message) {
+    asker.receive(peer.me, message)
+  } else {
+    asker.requests().last()
+  }
+
+  peer.receive(asker.me, try request)
 }
 
 // Each block of an ancestry comes after its parent, so the asker can add every one.
