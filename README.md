@@ -103,7 +103,7 @@ These are proved of the nodes' own code. They take it that no vote or block is f
 - An honest node never votes twice in one step. It only finalizes a block with enough precommits, and never takes one back.
 - **A voter's weight counts at most once for any block,** and a vote supports its block's ancestors.
 - **No vote is counted until its block's whole ancestry is known.** Until then it waits, whatever else the node does, and it's counted when the block arrives.
-- A node's requests always name the blocks that its votes are waiting for. After one request and one reply, it has counted every such vote whose block the peer has (`one_fetch_is_enough` in src/fetching.stet).
+- A node's requests always name the blocks that its votes are waiting for. After one request and one reply, it has counted every such vote whose block the peer has (`one_fetch_is_enough` in src/fetching.stet). The reply has no block that the node had when it asked (`only_missing_blocks_are_sent`).
 - **However many rounds a node has missed, one request and one reply bring it their votes:** all that the peer has counted, from the round before the node's own up to the peer's (`one_catch_up_is_enough` in src/fetching.stet). That they let it complete each of those rounds is only tested.
 - **In every round, a node prevotes for the tip of the longest branch that it may vote on,** among the blocks that it knows. The branch has to include the last round's estimate. It has to include the primary's latest proposal too, if that lies between the estimate and the deepest block that the last round's prevotes back. Of equally long branches, it takes the tip that was written first.
 - A node precommits or finalizes the deepest block with enough support, unless the double voters alone are enough for every block.
@@ -143,7 +143,7 @@ All of these are in src/. NOTES.md has the rules that SPEC.md leaves open.
 
 | Files | What they have |
 |-|-|
-| tree, committee, view, waiting | Blocks, weights, and the votes that someone has counted or is holding back |
+| tree, inventory, committee, view, waiting | Blocks, a node's list of them, weights, and the votes that someone has counted or is holding back |
 | rounds, node | What a round's votes say, and the rules that a node follows |
 | cluster, safety, growth | All the nodes together, and the proof that they agree |
 | fetching | The proofs that a node gets the votes and blocks that it missed |

@@ -1,5 +1,5 @@
 import ./committee { Weight }
-import ./fixtures { committee_of, forked, waiting_of }
+import ./fixtures { committee_of, forked, inventory_of, waiting_of }
 import ./view { Poll, Step }
 
 // Voters 0 and 1 never hear each other, and each knows a different child of genesis. Voter 2 is
@@ -61,7 +61,7 @@ test "a vote for a block that was never written is delivered, and counts for not
   lies = Step.all.map(step => Vote { poll: Poll { round: 1, step }, voter: 1, block: 2 })
   expect not cluster.is_genuine(:votes(lies))
   for lie in lies { cluster.sign(lie) }
-  expect cluster.deliver(1, 0, :votes(lies)) == :fetch([2], genesis)
+  expect cluster.deliver(1, 0, :votes(lies)) == :fetch([2], inventory_of([]))
 
   // Nobody can sign it in an honest voter's name.
   expect not cluster.is_genuine(:votes([Vote { ..lies[0], voter: 0 }]))

@@ -1,7 +1,8 @@
 // Why a node gets the votes and blocks that it missed from any peer that has them. The program
 // calls nothing here.
+import ./inventory { Inventory }
 import ./node { Message, Node, has_taken_in }
-import ./tree { Block, BlockId, Tree }
+import ./tree { Block, BlockId, Tree, is_supplied }
 import ./view { Vote }
 
 // The asker's request and the peer's reply both arrive. However far behind the asker is, it then
@@ -20,8 +21,7 @@ pub fn one_catch_up_is_enough(edit asker: Node, edit peer: Node) {
 
 // The asker's request and the peer's reply both arrive. That's enough to count every waiting vote
 // whose block the peer has, however much of its ancestry was missing.
-pub fn one_fetch_is_enough(edit asker: Node, edit peer: Node, world: ProofOnly<Tree>) {
-  proved require world.includes(asker.view.tree) and world.includes(peer.view.tree)
+pub fn one_fetch_is_enough(edit asker: Node, edit peer: Node) {
   claim every vote: Vote {
     if (old asker).waiting.has(vote) and (old peer).view.tree.has(vote.block) {
       asker.view.covers(vote)
@@ -38,7 +38,7 @@ pub fn one_fetch_is_enough(edit asker: Node, edit peer: Node, world: ProofOnly<T
   prove every id in wanted {
     if source.has(id) { asker.view.tree.has(id) }
   } by {
-    is_joined_on(world, source, before, asker.view.tree, blocks, wanted, known, id)
+    is_joined_on(source, before, asker.view.tree, blocks, wanted, known, id)
   }
 }
 
@@ -65,27 +65,21 @@ pub fn only_missing_blocks_are_sent(
 
 // Each block of an ancestry comes after its parent, so the asker can add every one.
 proof fn is_joined_on(
-  world: Tree,
   source: Tree,
   before: Tree,
   after: Tree,
   blocks: [Block],
   wanted: [BlockId],
-  known: BlockId,
+  known: Inventory,
   id: BlockId,
 ) {
-  require world.includes(source), world.includes(before), before.has(known)
-  require source.is_ancestry(blocks, wanted, known), source.is_supplied(id, blocks, known)
+  require known.lists(before)
+  require source.is_ancestry(blocks, wanted, known), is_supplied(id, blocks, known)
   require after.includes(before), has_taken_in(after, before, blocks)
   decreases id
   claim after.has(id)
 
   if blocks.find_where(block => block.id == id) is some(at) {
-    is_joined_on(world, source, before, after, blocks, wanted, known, blocks[at].parent)
-  } else if source.has(known) {
-    // The block is on the path to `known`, which is the same in both trees.
-    world.agrees_on_ancestry(source, known, id)
-    world.agrees_on_ancestry(before, known, id)
-    before.ancestors_are_known(known, id)
+    is_joined_on(source, before, after, blocks, wanted, known, blocks[at].parent)
   }
 }

@@ -1,5 +1,6 @@
 // Trees and votes that several modules' tests share.
 import ./committee { Committee, Weight }
+import ./inventory { Inventory }
 import ./log_format { LogParser }
 import ./rounds { tallies }
 import ./tree { Block, BlockId, Tree, genesis }
@@ -48,6 +49,12 @@ pub fn waiting_of(votes: [Vote]) -> Waiting {
   var waiting = Waiting()
   for vote in votes { waiting.add(vote) }
   waiting
+}
+
+pub fn inventory_of(ids: [BlockId]) -> Inventory {
+  var inventory = Inventory()
+  for id in ids { inventory.add(id) }
+  inventory
 }
 
 pub fn tally(view: View, poll: Poll, block: BlockId) -> Int { tallies(view, poll, [block])[0] }

@@ -1,6 +1,7 @@
 // The rules that an honest node follows. A node has no clock or network of its own: it's given the
 // time and the messages, and it returns what it wants to send.
 import ./committee { Committee, Voter }
+import ./inventory { Inventory }
 import ./rounds {
   Outcome, concludes, deepest_backed, deepest_follows_the_ballots, is_stopped_at, outcome_of,
 }
@@ -15,7 +16,7 @@ pub type Message =
   | blocks(List<Block>)  // Parents come before their children.
   | votes(List<Vote>)
   | proposal(Round, BlockId)
-  | fetch(wanted: List<BlockId>, known: BlockId)  // Asks for blocks, with their ancestry.
+  | fetch(wanted: List<BlockId>, known: Inventory)  // Asks for blocks, with their unknown ancestry.
   | catch_up(Round)  // Asks for the votes that a node in this round needs.
 
 pub data Finality { block: BlockId, round: Round }
@@ -37,9 +38,11 @@ pub type Node {
   round_began: Tick = 0,
   proposals: Map<Round, BlockId> = Map(),
   pub readonly waiting: Waiting,
+  inventory: Inventory = Inventory(),
   unchecked: Set<Round> = Set(),  // Rounds that have gained precommits since the node last acted.
 }
   claim @me < @view.committee.weights.size
+  claim @inventory.lists(@view.tree)
   claim @finality is none or (@finality is some(finality) and @view.tree.has(finality.block))
   claim every vote: Vote {
     if @waiting.has(vote) {
@@ -154,7 +157,11 @@ pub fn Node.receive(edit self, sender: Voter, message: Message) -> ignorable Mes
     }
   }
 
-  // It answers a fetch with all that it has of the ancestry.
+  // A fetch that it makes lists all its blocks.
+  claim if result is some(:fetch(_, known)) { known.lists(@view.tree) }
+
+  // It answers a fetch with all that it has of the missing ancestry, and sends no other blocks.
+  claim if result is some(:blocks(_)) { message is :fetch(_, _) }
   claim if message is :fetch(wanted, known) {
     (result is some(:blocks(blocks)) and old @view.tree.is_ancestry(blocks, wanted, known))
       or (result is none and old @view.tree.is_ancestry([], wanted, known))
@@ -202,18 +209,18 @@ pub fn Node.requests(self) -> List<Message> {
   // It always asks to catch up from its own round, whatever it has finalized.
   claim result.first() == :catch_up(@round)
 
+  claim if result.last() is some(:fetch(_, known)) { known.lists(@view.tree) }
+
   // It keeps asking for the block of every vote that's waiting.
   claim every vote: Vote {
     if @waiting.has(vote) {
-      result.last() is some(:fetch(wanted, known))
-        and wanted.has(vote.block)
-        and known == @finalized()
+      result.last() is some(:fetch(wanted, _)) and wanted.has(vote.block)
     }
   }
 
   var requests: List<Message> = [:catch_up(@round)]
   wanted = @waiting.blocks()
-  if not wanted.is_empty() { requests.push(:fetch(wanted, @finalized())) }
+  if not wanted.is_empty() { requests.push(:fetch(wanted, @inventory)) }
   requests
 }
 
@@ -253,7 +260,10 @@ fn Node.accept_blocks(edit self, blocks: [Block]) {
       }
     }
 
+    invariant @inventory.lists(@view.tree)
+
     @view.add_block(block)
+    if @view.tree.has(block.id) { @inventory.add(block.id) }
   }
 
   prove every round: Round { @unchecked.has(round) or not @can_finalize_in(round) } by {
@@ -321,12 +331,13 @@ fn Node.count(edit self, vote: Vote) {
 
 fn Node.fetch_unknown(self, ids: [BlockId]) -> Message? {
   claim every id in ids {
-    @view.tree.has(id)
-      or (result is some(:fetch(wanted, known)) and wanted.has(id) and known == @finalized())
+    @view.tree.has(id) or (result is some(:fetch(wanted, _)) and wanted.has(id))
   }
 
+  claim result is none or (result is some(:fetch(_, known)) and known.lists(@view.tree))
+
   wanted = Set.of(ids.filter(id => not @view.tree.has(id))).keys()
-  if wanted.is_empty() { none } else { :fetch(wanted, @finalized()) }
+  if wanted.is_empty() { none } else { :fetch(wanted, @inventory) }
 }
 
 pub spec fn Node.has_voted(self, poll: Poll) -> Bool {

@@ -1,4 +1,4 @@
-import ./fixtures { committee_of, forked, tally, waiting_of }
+import ./fixtures { committee_of, forked, inventory_of, tally, waiting_of }
 import ./view { Step }
 
 // Voter 0 of four equal voters, who expects a message to take at most 10 ticks.
@@ -226,10 +226,10 @@ test "votes for an unknown block wait until its whole ancestry has been fetched"
   var node = node_knowing([0])
   node.hear(1, :precommit, [6, 6])
   request = node.receive(3, :votes([vote_of(3, 1, :precommit, 6)])) else panic("it should fetch")
-  expect request == :fetch([6], genesis)
+  expect request == :fetch([6], inventory_of([1]))
 
   // The block alone isn't enough, and nor is the block with a part of its ancestry.
-  expect node.receive(3, :blocks([Block { id: 6, parent: 3 }])) == :fetch([6], genesis)
+  expect node.receive(3, :blocks([Block { id: 6, parent: 3 }])) == :fetch([6], inventory_of([1]))
   node.receive(3, :blocks([Block { id: 3, parent: 2 }, Block { id: 6, parent: 3 }]))
   expect tally(node.view, precommits, genesis) == 0 and node.actions_at(0) == []
 
@@ -251,7 +251,7 @@ test "a vote goes on waiting while rounds pass, and is counted in its own round"
     expect node.round == round + 1 and node.waiting == waiting_of([early])
   }
 
-  expect node.requests() == [:catch_up(4), :fetch([7], 6)]
+  expect node.requests() == [:catch_up(4), :fetch([7], inventory_of([1, 2, 3, 4, 5, 6]))]
   node.receive(3, :blocks([Block { id: 7, parent: 6 }]))
   expect node.waiting == Waiting() and node.view.ballots(early.poll)[3] == :single(7)
 }
@@ -269,7 +269,17 @@ test "a waiting vote doesn't make its voter a double voter until its block arriv
 
 test "a node doesn't answer a fetch for blocks that it lacks" {
   var node = node_knowing([0])
-  expect node.receive(1, :fetch([2], genesis)) is none
+  expect node.receive(1, :fetch([2], Inventory())) is none
+}
+
+test "a reply has just the missing blocks, wherever the asker's finalized block is" {
+  // The peer is on another branch, and lacks block 5.
+  var node = node_knowing(forked[..5]), peer = node_knowing(forked[..4], 3)
+  peer.receive(1, :blocks([Block { id: 6, parent: 3 }]))
+  node.hear(1, :precommit, [each(1, 4, 5); 3])
+  _ = node.actions_at(0)
+  request = node.receive(3, :votes([vote_of(3, 2, :prevote, 6)])) else panic("it should fetch")
+  expect peer.receive(0, request) == :blocks([Block { id: 6, parent: 3 }])
 }
 
 // Sends the node's requests to a peer, and passes replies back and forth until they stop.
