@@ -16,3 +16,6 @@ expect_report() {
 
 # Voter 0 finalizes blocks that the others don't have yet.
 expect_report 0 '1069868052 23445045' --weights 10,1,1 --block-interval 1 --loss 30 --ticks 200000
+
+# The history splits early on, and both honest voters keep finalizing their own branches.
+expect_report 1 '1869577726 6525209' --ticks 200000 --double-voters 2-6 --tactic scatter
