@@ -368,6 +368,40 @@ test "votes that are waiting for other blocks don't slow a new block down" {
   expect node.best_tip() == 30_000
 }
 
+// Blocks 1 and 2 are children of genesis. After them, the blocks take turns to lengthen `count`
+// branches from block 1, and one from block 2, which ends up the longest.
+fn long_branches(count: Size, length: Size) -> List<BlockId> {
+  width = count + 1
+  var parents: List<BlockId> = [genesis, genesis] + List.filled(count, 1) + [2]
+  while parents.size < 2 + width * length { parents.push(parents.size + 1 - width) }
+  parents + [parents.size]
+}
+
+// This one runs out of time if a node walks the branches in every round.
+test "a round takes no longer for the length of the branches that its votes are split between" {
+  count = each(2, 3)
+  parents = long_branches(count, 10_000)
+  longest: BlockId = parents.size
+  tips: List<BlockId> = List.filled_by(count, at => longest - 1 - count + at)
+
+  // With a vote for the longest branch, the others only meet it at genesis.
+  (prevotes, meeting, next_prevote) = each(
+    ([tips[0], tips[1], tips[count - 1]], 1, tips[0]),
+    ([tips[1], longest, tips[count - 1]], genesis, longest),
+  )
+
+  var node = node_knowing(parents)
+  for round in 1..=2000 {
+    node.hear(round, :prevote, prevotes)
+    node.hear(round, :precommit, [meeting; 3])
+    votes = node.actions_at(0).filter(action => action is :vote(_))
+    expect votes == [
+      :vote(vote_of(0, round, :prevote, if round == 1 { longest } else { next_prevote })),
+      :vote(vote_of(0, round, :precommit, meeting)),
+    ]
+  }
+}
+
 // What a liar can make a node keep.
 type Hoard = many_unknown_blocks | one_unknown_block | later_rounds | proposals
 
