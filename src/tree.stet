@@ -13,9 +13,13 @@ pub Block is Ordered
 
 // A block's parent, and an ancestor that's `length` blocks up. Searches take those shortcuts to
 // cross a long branch in about log n steps.
-data Link { parent: BlockId, shortcut: BlockId, length: Int }
+data Link { parent: BlockId, shortcut: BlockId, length: Int, depth: Size }
 
-pub type Tree { links: Map<BlockId, Link> = Map(), children: Map<BlockId, List<BlockId>> = Map() }
+pub type Tree {
+  links: Map<BlockId, Link> = Map(),
+  children: Map<BlockId, List<BlockId>> = Map(),
+  levels: List<List<BlockId>> = [[genesis]],  // The blocks of each depth.
+}
   claim every id, link in @links {
     link.parent < id and (link.parent == genesis or @links.has(link.parent))
   }
@@ -27,6 +31,17 @@ pub type Tree { links: Map<BlockId, Link> = Map(), children: Map<BlockId, List<B
     1 <= link.length <= id - link.shortcut
       and (link.shortcut == link.parent or joins_two(@links, link))
   }
+  claim every _, link in @links { link.depth == depth_in(@links, link.parent) + 1 }
+  claim @levels.size >= 1 and @levels[0].has(genesis)
+  claim every id, link in @links { link.depth < @levels.size and @levels[link.depth].has(id) }
+  claim every depth, level in @levels {
+    every id in level {
+      (id == genesis or @links.has(id)) and depth_in(@links, id) == depth
+    }
+  }
+
+// It's 0 for genesis, and for an unknown block.
+fn depth_in(links: Map<BlockId, Link>, id: BlockId) -> Size { links.get(id)?.depth else 0 }
 
 spec fn joins_two(links: Map<BlockId, Link>, link: Link) -> Bool {
   links.get(link.parent) is some(first)
@@ -144,19 +159,23 @@ pub fn Tree.add(edit self, block: Block) {
   }
 
   if not @can_add(block) { return }
-  @links[block.id] = @link_for(block)
+  link = @link_for(block)
+  @links[block.id] = link
+  if link.depth == @levels.size { @levels.push([]) }
+  @levels[link.depth].push(block.id)
   @children.get_or_insert(block.parent, []).push(block.id)
 }
 
 // Two shortcuts of one length join to make the next, as in Myers's random-access stack.
 fn Tree.link_for(self, block: Block) -> Link {
   parent = block.parent
+  depth = depth_in(@links, parent) + 1
   if @links.get(parent) is some(first)
       and @links.get(first.shortcut) is some(second)
       and first.length == second.length {
-    Link { parent, shortcut: second.shortcut, length: 2 * first.length + 1 }
+    Link { parent, shortcut: second.shortcut, length: 2 * first.length + 1, depth }
   } else {
-    Link { parent, shortcut: parent, length: 1 }
+    Link { parent, shortcut: parent, length: 1, depth }
   }
 }
 
@@ -242,38 +261,44 @@ pub fn Tree.best_tip(self, base: BlockId) -> BlockId {
     if @descends(id, base) { @is_as_good_as(result, id) }
   }
 
-  var level: List<BlockId> = [base], tip = base
-  spec var depth = @depth(base)
+  // The branches through `base` skip no level, so the last one that they reach can be bisected.
+  start = depth_in(@links, base) + 1
+  end = start
+    + @levels[start..].partition_point(level => @oldest_descendant(level, base) is not none)
+  prove every id: BlockId { @depth(id) == depth_in(@links, id) } by { @depth_is_recorded(id) }
   prove every id: BlockId {
-    if @descends(id, base) and id != base { @depth(id) > depth }
+    if @descends(id, base) and id != base { @depth(id) >= start and @levels[@depth(id)].has(id) }
   } by {
     @descendants_are_deeper(id, base)
   }
 
-  while level.min() is some(oldest) {
-    decreases if level.min() is some(least) { Int.max_value() - least + 1 } else { 0 }
-    invariant @descends(tip, base) and (@has(tip) or not @has(base))
-    invariant every id in level { @descends(id, base) and (@has(id) or not @has(base)) }
-    invariant depth >= @depth(base) and every id: BlockId {
-      level.has(id) == (@descends(id, base) and @depth(id) == depth)
-    }
-
-    invariant every id: BlockId {
-      if @descends(id, base) and @depth(id) < depth { @is_as_good_as(tip, id) }
-    }
-
-    tip = oldest
-    level = level.flat_map(id => @children_of(id))
-    spec depth += 1
-  }
-
+  prove end == @levels.size or @oldest_descendant(@levels[end], base) is none
   prove every id: BlockId {
-    if @descends(id, base) { @depth(id) < depth }
+    if @descends(id, base) { @depth(id) < end }
   } by {
-    @no_branch_skips_a_depth(id, base, depth)
+    @no_branch_skips_a_depth(id, base, end)
   }
 
-  tip
+  if end == start { return base }
+  @oldest_descendant(@levels[end - 1], base) else panic("the search found one")
+}
+
+fn Tree.oldest_descendant(self, ids: [BlockId], base: BlockId) -> BlockId? {
+  claim never panics
+  claim terminates
+  claim if result is some(oldest) { ids.has(oldest) and @descends(oldest, base) }
+  claim every id in ids {
+    if @descends(id, base) { result is some(oldest) and oldest <= id }
+  }
+
+  ids.filter(id => @is_descendant(id, base)).min()
+}
+
+proof fn Tree.depth_is_recorded(self, id: BlockId) {
+  decreases id
+  claim @depth(id) == depth_in(@links, id)
+
+  if @parent(id) is some(parent) { @depth_is_recorded(parent) }
 }
 
 proof fn Tree.descendants_are_deeper(self, id: BlockId, base: BlockId) {
