@@ -1,3 +1,4 @@
+import random
 import ./committee { Weight }
 import ./fixtures { count_all, forked, parents_from, path_to, plain_support, view_of, votes_from }
 import ./view { Vote }
@@ -54,6 +55,20 @@ test "the deepest backed block matches a search of every block" (
   picks: List<(u8, u8)>,
 ) {
   parents = parents_from(shape)
+  votes = with_two_double_voters(votes_from(picks, prevotes, parents))
+  var view = view_of(uneven, parents)
+  for vote in votes { view.count(vote) }
+  expect deepest_backed(view, prevotes) == plain_deepest(parents, votes)
+}
+
+test "so it does on long branches, where votes leap to where they meet" (seed: Int) {
+  var rng = random.new(seed)
+  branch_count = rng.between(2, 4)
+  parents: List<BlockId> = List.filled_by(120, at => {
+    if rng.below(40) == 0 { rng.between(0, at) } else { max(at + 1 - branch_count, 0) }
+  })
+
+  picks = List.filled_by(10, _ => (u8(rng.below(5)), u8(rng.between(40, 120))))
   votes = with_two_double_voters(votes_from(picks, prevotes, parents))
   var view = view_of(uneven, parents)
   for vote in votes { view.count(vote) }

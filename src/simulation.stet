@@ -74,7 +74,7 @@ fn Simulation.deliver(edit self, envelope: Envelope) {
   }
 }
 
-fn Simulation.send(edit self, sender: Voter, receiver: Voter, message: Message) {
+fn Simulation.send(edit self, sender: Voter, receiver: Voter, take message: Message) {
   @network.send(@now, Envelope { sender, receiver, message })
 }
 

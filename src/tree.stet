@@ -31,7 +31,11 @@ pub type Tree {
     1 <= link.length <= id - link.shortcut
       and (link.shortcut == link.parent or joins_two(@links, link))
   }
-  claim every _, link in @links { link.depth == depth_in(@links, link.parent) + 1 }
+  claim every _, link in @links {
+    link.depth == depth_in(@links, link.parent) + 1
+      and (link.shortcut == genesis or @links.has(link.shortcut))
+      and link.depth == depth_in(@links, link.shortcut) + link.length
+  }
   claim @levels.size >= 1 and @levels[0].has(genesis)
   claim every id, link in @links { link.depth < @levels.size and @levels[link.depth].has(id) }
   claim every depth, level in @levels {
@@ -248,6 +252,109 @@ pub spec fn Tree.depth(self, id: BlockId) -> Int {
   if @parent(id) is some(parent) { @depth(parent) + 1 } else { 0 }
 }
 
+// The deepest block that's on the paths to both.
+pub fn Tree.common_ancestor(self, first: BlockId, second: BlockId) -> BlockId {
+  proved require @has(first), @has(second)
+  claim @has(result) and @descends(first, result) and @descends(second, result)
+  claim every block: BlockId {
+    if @descends(first, block) and @descends(second, block) { @descends(result, block) }
+  }
+
+  prove every id: BlockId { @depth(id) == depth_in(@links, id) } by { @depth_is_recorded(id) }
+  depth = min(depth_in(@links, first), depth_in(@links, second))
+  var a = @ancestor_at(first, depth), b = @ancestor_at(second, depth)
+  prove every block: BlockId {
+    if @descends(first, block) and @descends(second, block) {
+      @descends(a, block) and @descends(b, block)
+    }
+  } by {
+    @descendants_are_deeper(first, block)
+    @descendants_are_deeper(second, block)
+    @deeper_ancestor_descends(first, a, block)
+    @deeper_ancestor_descends(second, b, block)
+  }
+
+  // The two move back in step, by their shortcuts unless those would take them past their meeting.
+  while a != b {
+    decreases a
+    invariant @has(a) and @has(b) and depth_in(@links, a) == depth_in(@links, b)
+    invariant @descends(first, a) and @descends(second, b)
+    invariant every block: BlockId {
+      if @descends(first, block) and @descends(second, block) {
+        @descends(a, block) and @descends(b, block)
+      }
+    }
+
+    left = @links[a]
+    right = @links[b]
+    skips = left.length == right.length and left.shortcut != right.shortcut
+    (next_a, next_b) = if skips {
+      (left.shortcut, right.shortcut)
+    } else {
+      (left.parent, right.parent)
+    }
+
+    proof @shortcut_is_an_ancestor(a)
+    proof @shortcut_is_an_ancestor(b)
+    proof @descent_is_transitive(first, a, next_a)
+    proof @descent_is_transitive(second, b, next_b)
+    prove every block: BlockId {
+      if @descends(a, block) and @descends(b, block) {
+        @descends(next_a, block) and @descends(next_b, block)
+      }
+    } by {
+      if skips {
+        @meet_before_they_differ(a, b, next_a, next_b, block)
+      } else {
+        @meet_before_they_differ(a, b, a, b, block)
+      }
+    }
+
+    a = next_a
+    b = next_b
+  }
+
+  a
+}
+
+// If two paths have different blocks at some depth, all that they share comes before those.
+proof fn Tree.meet_before_they_differ(
+  self,
+  a: BlockId,
+  b: BlockId,
+  on_a: BlockId,
+  on_b: BlockId,
+  shared: BlockId,
+) {
+  require @descends(a, on_a), @descends(b, on_b), on_a != on_b, @depth(on_a) == @depth(on_b)
+  require @descends(a, shared), @descends(b, shared)
+  claim @descends(on_a, shared) and @descends(on_b, shared) and shared != on_a and shared != on_b
+
+  @deeper_ancestor_descends(a, on_a, shared)
+  @deeper_ancestor_descends(b, on_b, shared)
+  @deeper_ancestor_descends(a, shared, on_a)
+  @deeper_ancestor_descends(b, shared, on_b)
+  @deeper_ancestor_descends(shared, on_a, on_b)
+  @descendants_are_deeper(on_a, on_b)
+}
+
+fn Tree.ancestor_at(self, id: BlockId, depth: Size) -> BlockId {
+  proved require @has(id), depth <= depth_in(@links, id)
+  claim @has(result) and @descends(id, result) and depth_in(@links, result) == depth
+
+  var at = id
+  while @links.get(at) is some(link) and link.depth > depth {
+    invariant @has(at) and @descends(id, at) and depth_in(@links, at) >= depth
+
+    proof @shortcut_is_an_ancestor(at)
+    proof @descent_is_transitive(id, at, link.shortcut)
+    proof @descent_is_transitive(id, at, link.parent)
+    at = if link.depth - link.length >= depth { link.shortcut } else { link.parent }
+  }
+
+  at
+}
+
 // The branch to `tip` is longer than the one to `other`, or else as long and written no later.
 pub spec fn Tree.is_as_good_as(self, tip: BlockId, other: BlockId) -> Bool {
   @depth(tip) > @depth(other) or (@depth(tip) == @depth(other) and tip <= other)
@@ -303,6 +410,13 @@ proof fn Tree.depth_is_recorded(self, id: BlockId) {
 
 proof fn Tree.descendants_are_deeper(self, id: BlockId, base: BlockId) {
   claim if @descends(id, base) and id != base { @depth(id) > @depth(base) }
+}
+
+proof fn Tree.deeper_ancestor_descends(self, id: BlockId, a: BlockId, b: BlockId) {
+  claim if @descends(id, a) and @descends(id, b) and @depth(a) >= @depth(b) { @descends(a, b) }
+
+  @ancestors_line_up(id, a, b)
+  @descendants_are_deeper(b, a)
 }
 
 proof fn Tree.no_branch_skips_a_depth(self, id: BlockId, base: BlockId, depth: Int) {

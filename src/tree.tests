@@ -61,13 +61,15 @@ test "searches for an ancestor match a list of paths" (shape: List<u8>, pick: u8
   // Long branches have long shortcuts.
   parents = parents_from(shape.map(byte => byte % 3))
   tree = tree_of(parents)
-  path = path_to(parents, Int(pick) % (parents.size + 1))
+  tip = Int(pick) % (parents.size + 1)
+  path = path_to(parents, tip)
   for id in 0..=parents.size {
     own_path = path_to(parents, id)
     expect tree.rewind(id, pick) == own_path.last_where(block => block <= pick)
     expect tree.deepest_where(id, block => path.has(block))
       == own_path.last_where(block => path.has(block))
     expect tree.deepest_where(id, _ => false) == genesis
+    expect tree.common_ancestor(id, tip) == own_path.last_where(block => path.has(block))
   }
 }
 
