@@ -38,29 +38,38 @@ pub fn draw_audited_tree(audit: Audit, only_round: Round?) -> Text {
   draw(Chart { view: audit.view, finalized: audit.finalized, latest_round }, only_round)
 }
 
+data Tally { round: Round, prevotes: Int, precommits: Int }
+
 // Each block shows the votes of the round that decided it, unless `only_round` is given.
 fn draw(chart: Chart, only_round: Round?) -> Text {
   view = chart.view
   blocks = view.tree.blocks().sorted()
   rounds = deciding_rounds(chart, blocks)
-  var cells = Map<BlockId, List<Text>>()
+  var tallied = Map<BlockId, Tally>()
   for round, ids in rounds.keys().group_by(id => only_round else rounds[id]) {
     prevotes = tallies(view, Poll { round, step: :prevote }, ids)
     precommits = tallies(view, Poll { round, step: :precommit }, ids)
     for at, id in ids {
-      cells[id] = [
-        "{round}",
-        bar(view.committee, prevotes[at]),
-        bar(view.committee, precommits[at]),
-      ]
+      tallied[id] = Tally { round, prevotes: prevotes[at], precommits: precommits[at] }
     }
   }
 
   var rows: List<List<Text>> = [["block", "round", "prevotes", "precommits"]]
   for line in lay_out(chart, blocks) {
     mark = if chart.is_final(line.id) { "●" } else { "○" }
-    var row: List<Text> = ["{line.prefix}{mark} #{line.id}"]
-    if line.id != genesis { row.extend(cells[line.id]) }
+    label = "{line.prefix}{mark} #{line.id}"
+    var row: List<Text> = if line.id == genesis {
+      [label]
+    } else {
+      tally = tallied[line.id]
+      [
+        label,
+        "{tally.round}",
+        bar(view.committee, tally.prevotes),
+        bar(view.committee, tally.precommits),
+      ]
+    }
+
     if chart.notes.get(line.id) is some(text) { row.push(text) }
     rows.push(row)
   }

@@ -18,14 +18,6 @@ pub data Vote { poll: Poll, voter: Voter, block: BlockId }
 // add nothing.
 pub type Ballot = absent | single(BlockId) | double(BlockId, BlockId)
 
-fn Ballot.blocks(self) -> List<BlockId> {
-  match self {
-    :absent => []
-    :single(only) => [only]
-    :double(first, second) => [first, second]
-  }
-}
-
 // Whether the ballot already tells us all that a vote for this block would.
 pub fn Ballot.covers(self, block: BlockId) -> Bool {
   self is :double(_, _) or self == :single(block)
@@ -156,7 +148,14 @@ pub fn View.votes_in(self, round: Round) -> List<Vote> {
             or (vote.poll == poll and @has_counted(vote) and vote.voter < voter))
       }
 
-      for block in ballot.blocks() { votes.push(Vote { poll, voter, block }) }
+      match ballot {
+        :absent => {}
+        :single(block) => votes.push(Vote { poll, voter, block })
+        :double(first, second) => {
+          votes.push(Vote { poll, voter, block: first })
+          votes.push(Vote { poll, voter, block: second })
+        }
+      }
     }
   }
 
