@@ -368,11 +368,15 @@ pub fn Tree.best_tip(self, base: BlockId) -> BlockId {
     if @descends(id, base) { @is_as_good_as(result, id) }
   }
 
+  prove every id: BlockId { @depth(id) == depth_in(@links, id) } by { @depth_is_recorded(id) }
+
+  // Usually the longest branch of all goes through `base`.
+  if @oldest_descendant(@levels[@levels.size - 1], base) is some(tip) { return tip }
+
   // The branches through `base` skip no level, so the last one that they reach can be bisected.
   start = depth_in(@links, base) + 1
   end = start
     + @levels[start..].partition_point(level => @oldest_descendant(level, base) is not none)
-  prove every id: BlockId { @depth(id) == depth_in(@links, id) } by { @depth_is_recorded(id) }
   prove every id: BlockId {
     if @descends(id, base) and id != base { @depth(id) >= start and @levels[@depth(id)].has(id) }
   } by {

@@ -19,3 +19,6 @@ expect_report 0 '1069868052 23445045' --weights 10,1,1 --block-interval 1 --loss
 
 # The history splits early on, and both honest voters keep finalizing their own branches.
 expect_report 1 '1869577726 6525209' --ticks 200000 --double-voters 2-6 --tactic scatter
+
+# The same with three branches.
+expect_report 1 '2841218997 3243281' --ticks 100000 --voters 12 --double-voters 3-11 --tactic scatter
