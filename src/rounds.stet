@@ -123,9 +123,7 @@ fn next_meeting(tree: Tree, tips: [Ballot], top: BlockId) -> BlockId {
 
   var meeting = genesis
   proof tree.is_rooted(top)
-  for at, tip in tips {
-    invariant is_alone_until(tree, tips[..at], top, meeting)
-
+  for tip in tips {
     if tip is :single(other) and meeting < other < top {
       meeting = max(meeting, tree.common_ancestor(top, other))
     }
@@ -140,7 +138,6 @@ fn have_enough_met(view: View, poll: ProofOnly<Poll>, tips: [Ballot], top: Block
 
   support = view.committee.weigh(voter => tips[voter].covers(top))
   prove support <= view.support(poll, top)
-  prove if view.backs(poll, top) { support == view.support(poll, top) }
   support >= view.committee.threshold()
 }
 

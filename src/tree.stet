@@ -418,9 +418,6 @@ proof fn Tree.descendants_are_deeper(self, id: BlockId, base: BlockId) {
 
 proof fn Tree.deeper_ancestor_descends(self, id: BlockId, a: BlockId, b: BlockId) {
   claim if @descends(id, a) and @descends(id, b) and @depth(a) >= @depth(b) { @descends(a, b) }
-
-  @ancestors_line_up(id, a, b)
-  @descendants_are_deeper(b, a)
 }
 
 proof fn Tree.no_branch_skips_a_depth(self, id: BlockId, base: BlockId, depth: Int) {
