@@ -22,6 +22,7 @@ None.
 16. Without `--since`, every run and audit prints what it did before that option was added, apart from refusing a last line with no newline, and naming `--since` among the options that may go with `--audit`.
 17. The audit of a recorded log that's cut at any byte either refuses it or blames no honest voter.
 18. When finalized blocks conflict, `--since` blames just the voters who are blamed without it.
+19. Unless some node stalls for long, a run's time grows about in step with `--ticks`.
 
 ## Other rules
 - Enough support is strictly more than two thirds of the total weight.

@@ -34,7 +34,11 @@ Build it with `stet release -o out/finality`. Here voter 2 is cut off for a whil
     out/finality --double-voters 4-6 --partition 0-100:0-1/2-3    # over a third lie, and the history splits
     out/finality --help
 
-It exits with 0 if all finalized blocks lie on one path, 1 if they don't, 2 for a wrong option or log, and 3 if output was lost or a log couldn't be written. A closed pipe ends it quietly with 141. A run of 200,000 ticks takes about a second. Time grows with the square of the length of any node's stall: 50,000 ticks with nothing finalized take about six seconds.
+It exits with 0 if all finalized blocks lie on one path, 1 if they don't, 2 for a wrong option or log, and 3 if output was lost or a log couldn't be written. A closed pipe ends it quietly with 141.
+
+Unless some node stalls for long, a run's time grows about in step with `--ticks`. With seven voters, 200,000 ticks take about two seconds, or about five if the history has split, as with `--double-voters 2-6 --tactic scatter`.
+
+A long stall costs more, and its time may grow with the square of its length, since a node keeps asking for all that it's missing. `--double-voters 4-6 --tactic scatter` stalls early on, and takes about two seconds for 50,000 ticks, and ten for 200,000. Frequent blocks and long delays add to that. With `--delay 1000 --block-interval 1`, 50,000 ticks take over ten seconds.
 
 A run may have at most 1000 voters, whether they're given by `--voters` or by `--weights`, and more is a wrong option. Time and memory both grow with the square of the number of voters. Memory also grows with the length of a run, and `--ticks` has no cap for that: 1000 voters take about 380 MB for 100 ticks, and 700 MB for 300.
 
@@ -90,7 +94,7 @@ There's one exception. If finalized blocks conflict, nobody is excused, so the s
     Blamed weight since round 1: 2 of 4, which is a third or more.
     CONFLICT: #1 and #2 are both finalized.
 
-The log of a 200,000-tick run with seven voters takes under a second to audit with the other options left alone, and up to about five with `--delay 1` and a history that splits. With `--since` and a conflict, the rounds from R on are judged twice. Some hand-made logs cost far more than their size:
+The log of a 200,000-tick run with seven voters takes under a second to audit with the other options left alone, and up to about six with `--delay 1` and a history that splits. With `--since` and a conflict, the rounds from R on are judged twice, which can double that. Some hand-made logs cost far more than their size:
 - Each step that has any vote takes memory for every voter. With 1000 voters, 50,000 rounds of one vote each take 800 MB.
 - Time grows with the square of the number of branches voted for in one step. If 1000 voters each pick their own, far apart, a round takes ten seconds.
 - After a round in which over two thirds of the weight prevotes twice, every branch's tip may have to be tried as P.
@@ -133,10 +137,11 @@ These are only tested as well:
 - that a node doesn't vote too early, and that it takes its turn as primary
 - that a node that was cut off votes again, and can stand in for a voter who leaves. The longest absence that's tried is 25,000 rounds
 - that the votes and proposals that a liar piles up don't slow down other messages
+- that a run's time grows in step with its length, even with one dominant voter or a split history
 - what the simulation sends, including each tactic's lies, and how often the writers fork
 - that the audit of a recorded log that's cut at any byte either refuses it or blames no honest voter
 - an audit's count of waiting votes and its missing blocks, that a double vote or a conflict names the lowest blocks, and how long an audit takes
-- the network, the options, the report and the drawing, including that they print what they used to without `--since`
+- the network, the options, the report and the drawing, including that they print what they used to without `--since` (rule 16 in NOTES.md)
 
 ## Where things are
 All of these are in src/. NOTES.md has the rules that SPEC.md leaves open.

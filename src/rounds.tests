@@ -61,7 +61,7 @@ test "the deepest backed block matches a search of every block" (
   expect deepest_backed(view, prevotes) == plain_deepest(parents, votes)
 }
 
-test "so it does on long branches, where votes leap to where they meet" (seed: Int) {
+test "the deepest backed block matches that search on long branches too" (seed: Int) {
   var rng = random.new(seed)
   branch_count = rng.between(2, 4)
   parents: List<BlockId> = List.filled_by(120, at => {

@@ -12,7 +12,7 @@ pub data Block { id: BlockId, parent: BlockId } where parent < id
 pub Block is Ordered
 
 // A block's parent, and an ancestor that's `length` blocks up. Searches take those shortcuts to
-// cross a long branch in about log n steps.
+// cross a long branch in about log n steps. `depth` is the block's own.
 data Link { parent: BlockId, shortcut: BlockId, length: Int, depth: Size }
 
 pub type Tree {
