@@ -36,7 +36,7 @@ Build it with `stet release -o out/finality`. Here voter 2 is cut off for a whil
 
 It exits with 0 if all finalized blocks lie on one path, 1 if they don't, 2 for a wrong option or log, and 3 if output was lost or a log couldn't be written. A closed pipe ends it quietly with 141.
 
-Unless some node stalls for long, a run's time grows about in step with `--ticks`. With seven voters, 200,000 ticks take about two seconds, or about five if the history has split, as with `--double-voters 2-6 --tactic scatter`.
+Unless some node stalls for long, a run's time grows about in step with `--ticks`. With the other options left alone, 200,000 ticks take about two seconds, or about five if the history has split, as with `--double-voters 2-6 --tactic scatter`.
 
 A long stall costs more, and its time may grow with the square of its length, since a node keeps asking for all that it's missing. `--double-voters 4-6 --tactic scatter` stalls early on, and takes about two seconds for 50,000 ticks, and ten for 200,000. Frequent blocks and long delays add to that. With `--delay 1000 --block-interval 1`, 50,000 ticks take over ten seconds.
 
