@@ -141,7 +141,7 @@ These are only tested as well:
 - what the simulation sends, including each tactic's lies, and how often the writers fork
 - that the audit of a recorded log that's cut at any byte either refuses it or blames no honest voter
 - an audit's count of waiting votes and its missing blocks, that a double vote or a conflict names the lowest blocks, and how long an audit takes
-- the network, the options, the report and the drawing, including that they print what they used to without `--since` (rule 16 in NOTES.md)
+- the network, the options, the report and the drawing
 
 ## Where things are
 All of these are in src/. NOTES.md has the rules that SPEC.md leaves open.
