@@ -156,3 +156,4 @@ All of these are in src/. NOTES.md has the rules that SPEC.md leaves open.
 | vote_log, log_format | A log's blocks and votes, and its text |
 | backing, blame, audit, accountability | What a log finalizes, who broke the rules, and the proofs about that |
 | options, drawing, report, main | The command |
+| command/ | Tests of the whole command: runs, options, `--record`, audits and `--since` |
