@@ -1,28 +1,22 @@
 // Which command lines are refused, and what --help says.
-import server/scenarios { CommandResult, read_file, run_command, write_file }
+import server/scenarios { read_file, run_command, write_file }
 import ../main { refusal_of, with_tool }
 
-table Refusal | arguments: Str                    | message: Str {
-  both        | "--voters 2 --weights 1,1"        | "give either --voters or --weights"
-  weightless  | "--weights 1,0"                   | "--weights takes whole numbers from 1 up, as in 3,2,2,1"
-  heavy       | "--weights 9223372036854775807,1" | "the weights have to add up to less than 2^63"
-  stranger    | "--double-voters 7"               | "a list names a voter who doesn't exist (the first voter is 0)"
-  all_liars   | "--voters 2 --double-voters 0-1"  | "at least one voter has to be honest"
-  backward    | "--partition 9-1:0/1"             | "a partition has to heal after it begins"
-  no_voters   | "--voters 0"                      | "--voters must be at least 1"
-  no_delay    | "--delay 0"                       | "--delay must be at least 1"
-  over_100    | "--loss 101"                      | "--loss must be 0 to 100"
-}
-
 test "a mistake in the options gives exit code 2, and says what's wrong" with scenarios {
-  refusal = each(Refusal.all)
-  with_tool(() => {
-    expect run_command(refusal.arguments)
-      == CommandResult { exit_code: 2, stderr: "finality: {refusal.message} (see --help)\n" }
-  })
-}
+  (arguments, message) = each(
+    ("--voters 2 --weights 1,1", "give either --voters or --weights"),
+    ("--weights 1,0", "--weights takes whole numbers from 1 up, as in 3,2,2,1"),
+    ("--weights 9223372036854775807,1", "the weights have to add up to less than 2^63"),
+    ("--double-voters 7", "a list names a voter who doesn't exist (the first voter is 0)"),
+    ("--voters 2 --double-voters 0-1", "at least one voter has to be honest"),
+    ("--partition 9-1:0/1", "a partition has to heal after it begins"),
+    ("--voters 0", "--voters must be at least 1"),
+    ("--delay 0", "--delay must be at least 1"),
+    ("--loss 101", "--loss must be 0 to 100"),
+  )
 
-const too_many_voters = "finality: a run can have at most 1000 voters (see --help)\n"
+  with_tool(() => { expect run_command(arguments) == refusal_of(message) })
+}
 
 fn equal_weights(count: Size) -> Text { "--weights 1{",1".repeat(count - 1)}" }
 
@@ -37,8 +31,7 @@ test "over 1000 voters are refused, however they're given" with scenarios {
   )
 
   with_tool(() => {
-    expect run_command("{voters} --ticks 0")
-      == CommandResult { exit_code: 2, stderr: too_many_voters }
+    expect run_command("{voters} --ticks 0") == refusal_of("a run can have at most 1000 voters")
   })
 }
 

@@ -1,9 +1,12 @@
 // The log that --record writes.
 import server/scenarios { read_file, run_command, write_file }
-import ../main { split_run, with_tool }
+import ../main { readme_log, with_tool }
+
+const split_run =
+  "--voters 4 --double-voters 2,3 --partition 0-100:0/1 --block-interval 8 --forks 0 --seed 3"
 
 test "--record replaces a file with the run's log, and leaves the report as it was" with scenarios {
-  arguments = "{split_run} --seed 3 --ticks 16"
+  arguments = "{split_run} --ticks 16"
   with_tool(() => {
     write_file("run.log", "an older and longer file\n".repeat(100))
     expect run_command("{arguments} --record run.log") == run_command(arguments)
@@ -29,7 +32,7 @@ test "--record replaces a file with the run's log, and leaves the report as it w
 }
 
 test "a log that can't be written gives the report, a message and exit code 3" with scenarios {
-  arguments = each("--ticks 45", "{split_run} --seed 3 --ticks 45")
+  arguments = each("--ticks 45", "{split_run} --ticks 45")
   with_tool(() => {
     result = run_command("{arguments} --record missing/run.log")
     expect result.exit_code == 3 and result.stdout == run_command(arguments).stdout
@@ -38,9 +41,9 @@ test "a log that can't be written gives the report, a message and exit code 3" w
   })
 }
 
-test "a conflict that's recorded can be audited" with scenarios {
+test "the conflict in README.md is recorded, and can be audited" with scenarios {
   with_tool(() => {
-    recorded = run_command("{split_run} --seed 3 --ticks 45 --record run.log")
+    recorded = run_command("{split_run} --ticks 45 --record run.log")
     expect recorded.exit_code == 1 and recorded.stdout == """
       With 4 voters, a block needs a weight of 3 out of 4.
       Partition from tick 0 to 100: 0 / 1
@@ -69,6 +72,8 @@ test "a conflict that's recorded can be audited" with scenarios {
       CONFLICT: voters 0 and 1 finalized blocks on different branches.
 
       """
+
+    expect read_file("run.log") == readme_log
 
     audited = run_command("--audit run.log")
     expect audited.exit_code == 1 and audited.stdout == """

@@ -1,6 +1,6 @@
 // Which offenses --since excuses.
-import server/scenarios { read_file, run_command, write_file }
-import ../main { split_run, with_tool }
+import server/scenarios { CommandResult, run_command, write_file }
+import ../main { readme_log, with_tool }
 
 // Voter 3 casts a double prevote in round 1, and behaves in round 2.
 const failover_log = """
@@ -29,69 +29,51 @@ const failover_log = """
 
   """
 
+// The whole audit of that log. Only two of its lines depend on --since.
+fn failover_audit(voter_3: Str, blamed_weight: Str) -> CommandResult {
+  stdout = """
+    With 4 voters, a block needs a weight of 3 out of 4.
+
+    block   round  prevotes        precommits
+    ● #0
+    ├─○ #2      1  ██········ 1    ·········· 0
+    ● #1        1  ██████████ 4 ✓  ██████████ 4 ✓
+    ● #3        2  ██████████ 4 ✓  ██████████ 4 ✓
+    ○ #4        2  ·········· 0    ·········· 0
+
+    ● finalized  ○ not finalized  ✓ enough weight
+    A double vote counts once, for every block.
+
+    voter  weight
+        0       1  is not blamed
+        1       1  is not blamed
+        2       1  is not blamed
+        3       1  {voter_3}
+
+    Blocks: 4 known, 2 finalized.
+    Waiting votes: 0.
+    Missing blocks: none.
+    Blamed weight since {blamed_weight}, which is under a third.
+    All finalized blocks lie on one path.
+
+    """
+
+  CommandResult { stdout }
+}
+
 test "--since excuses an earlier double vote" with scenarios {
   with_tool(() => {
     write_file("votes.log", failover_log)
-    result = run_command("--audit votes.log --since 2")
-    expect result.exit_code == 0 and result.stdout == """
-      With 4 voters, a block needs a weight of 3 out of 4.
-
-      block   round  prevotes        precommits
-      ● #0
-      ├─○ #2      1  ██········ 1    ·········· 0
-      ● #1        1  ██████████ 4 ✓  ██████████ 4 ✓
-      ● #3        2  ██████████ 4 ✓  ██████████ 4 ✓
-      ○ #4        2  ·········· 0    ·········· 0
-
-      ● finalized  ○ not finalized  ✓ enough weight
-      A double vote counts once, for every block.
-
-      voter  weight
-          0       1  is not blamed
-          1       1  is not blamed
-          2       1  is not blamed
-          3       1  is not blamed
-
-      Blocks: 4 known, 2 finalized.
-      Waiting votes: 0.
-      Missing blocks: none.
-      Blamed weight since round 2: 0 of 4, which is under a third.
-      All finalized blocks lie on one path.
-
-      """
+    expect run_command("--audit votes.log --since 2")
+      == failover_audit("is not blamed", "round 2: 0 of 4")
   })
 }
 
 test "--since 1 excuses nothing, but names its round" with scenarios {
   with_tool(() => {
     write_file("votes.log", failover_log)
-    result = run_command("--audit votes.log --since 1")
-    expect result.exit_code == 0 and result.stdout == """
-      With 4 voters, a block needs a weight of 3 out of 4.
-
-      block   round  prevotes        precommits
-      ● #0
-      ├─○ #2      1  ██········ 1    ·········· 0
-      ● #1        1  ██████████ 4 ✓  ██████████ 4 ✓
-      ● #3        2  ██████████ 4 ✓  ██████████ 4 ✓
-      ○ #4        2  ·········· 0    ·········· 0
-
-      ● finalized  ○ not finalized  ✓ enough weight
-      A double vote counts once, for every block.
-
-      voter  weight
-          0       1  is not blamed
-          1       1  is not blamed
-          2       1  is not blamed
-          3       1  cast a double prevote in round 1: #1 and #2
-
-      Blocks: 4 known, 2 finalized.
-      Waiting votes: 0.
-      Missing blocks: none.
-      Blamed weight since round 1: 1 of 4, which is under a third.
-      All finalized blocks lie on one path.
-
-      """
+    expect run_command("--audit votes.log --since 1")
+      == failover_audit("cast a double prevote in round 1: #1 and #2", "round 1: 1 of 4")
   })
 }
 
@@ -140,70 +122,51 @@ const relapse_log = """
 
   """
 
+// The whole audit of that log. Only two of its lines depend on --since.
+fn relapse_audit(voter_3: Str, blamed_weight: Str) -> CommandResult {
+  stdout = """
+    With 4 voters, a block needs a weight of 6 out of 8.
+
+    block   round  prevotes        precommits
+    ● #0
+    ├─○ #2      1  █········· 1    █········· 1
+    ● #1        1  ██████████ 8 ✓  ████████·· 7 ✓
+    ● #3        2  ██████████ 8 ✓  ██████████ 8 ✓
+    ● #4        3  ██████████ 8 ✓  ██████████ 8 ✓
+    ○ #5        3  ·········· 0    █········· 1
+
+    ● finalized  ○ not finalized  ✓ enough weight
+    A double vote counts once, for every block.
+
+    voter  weight
+        0       3  is not blamed
+        1       3  is not blamed
+        2       1  is not blamed
+        3       1  {voter_3}
+
+    Blocks: 5 known, 3 finalized.
+    Waiting votes: 0.
+    Missing blocks: none.
+    Blamed weight since {blamed_weight}, which is under a third.
+    All finalized blocks lie on one path.
+
+    """
+
+  CommandResult { stdout }
+}
+
 test "--since shows the unfounded vote that an earlier double vote hid" with scenarios {
   with_tool(() => {
-    result = run_command("--audit - --since 2", input: relapse_log)
-    expect result.exit_code == 0 and result.stdout == """
-      With 4 voters, a block needs a weight of 6 out of 8.
-
-      block   round  prevotes        precommits
-      ● #0
-      ├─○ #2      1  █········· 1    █········· 1
-      ● #1        1  ██████████ 8 ✓  ████████·· 7 ✓
-      ● #3        2  ██████████ 8 ✓  ██████████ 8 ✓
-      ● #4        3  ██████████ 8 ✓  ██████████ 8 ✓
-      ○ #5        3  ·········· 0    █········· 1
-
-      ● finalized  ○ not finalized  ✓ enough weight
-      A double vote counts once, for every block.
-
-      voter  weight
-          0       3  is not blamed
-          1       3  is not blamed
-          2       1  is not blamed
-          3       1  cast an unfounded precommit in round 3: #5
-
-      Blocks: 5 known, 3 finalized.
-      Waiting votes: 0.
-      Missing blocks: none.
-      Blamed weight since round 2: 1 of 8, which is under a third.
-      All finalized blocks lie on one path.
-
-      """
+    expect run_command("--audit - --since 2", input: relapse_log)
+      == relapse_audit("cast an unfounded precommit in round 3: #5", "round 2: 1 of 8")
   })
 }
 
 test "--since may be far beyond a log's last round" with scenarios {
   with_tool(() => {
     write_file("votes.log", relapse_log)
-    result = run_command("--audit votes.log --since 9223372036854775807")
-    expect result.exit_code == 0 and result.stdout == """
-      With 4 voters, a block needs a weight of 6 out of 8.
-
-      block   round  prevotes        precommits
-      ● #0
-      ├─○ #2      1  █········· 1    █········· 1
-      ● #1        1  ██████████ 8 ✓  ████████·· 7 ✓
-      ● #3        2  ██████████ 8 ✓  ██████████ 8 ✓
-      ● #4        3  ██████████ 8 ✓  ██████████ 8 ✓
-      ○ #5        3  ·········· 0    █········· 1
-
-      ● finalized  ○ not finalized  ✓ enough weight
-      A double vote counts once, for every block.
-
-      voter  weight
-          0       3  is not blamed
-          1       3  is not blamed
-          2       1  is not blamed
-          3       1  is not blamed
-
-      Blocks: 5 known, 3 finalized.
-      Waiting votes: 0.
-      Missing blocks: none.
-      Blamed weight since round 9223372036854775807: 0 of 8, which is under a third.
-      All finalized blocks lie on one path.
-
-      """
+    expect run_command("--audit votes.log --since 9223372036854775807")
+      == relapse_audit("is not blamed", "round 9223372036854775807: 0 of 8")
   })
 }
 
@@ -348,7 +311,7 @@ test "--since can't excuse the voters behind a conflict" with scenarios {
     each((1, "round 1: #0 and #1"), (2, "round 2: #1 and #3"), (3, "round 1: #0 and #1"))
 
   with_tool(() => {
-    _ = run_command("{split_run} --seed 3 --ticks 45 --record run.log")
+    write_file("run.log", readme_log)
     tree = run_command("--audit run.log").stdout.cut_text("voter  weight").0
     result = run_command("--audit run.log --since {since}")
     expect result.exit_code == 1 and result.stdout == tree + """
@@ -364,9 +327,7 @@ test "--since can't excuse the voters behind a conflict" with scenarios {
 
 test "newer offenders don't clear the voters behind a conflict" with scenarios {
   with_tool(() => {
-    _ = run_command("{split_run} --seed 3 --ticks 45 --record run.log")
-    log = read_file("run.log") else panic("the run was recorded")
-    write_file("run.log", log + "prevote 9 0 1\nprevote 9 1 1\n")
+    write_file("run.log", readme_log + "prevote 9 0 1\nprevote 9 1 1\n")
     result = run_command("--audit run.log --since 3")
     expect result.exit_code == 1 and result.stdout == """
       With 4 voters, a block needs a weight of 3 out of 4.
