@@ -230,6 +230,88 @@ test "an audit counts waiting votes, and lists the missing blocks" with scenario
   })
 }
 
+test "waiting votes are counted in any round, in a log with odd spacing and leading zeros"
+    with scenarios {
+  log = "\u{feff}weights\t2,1,1\n  # An indented comment.\nblock 01 00\n\tblock\u{c}2 1\n"
+    + "prevote 1 0 002 \nprevote 1 1 2\nprecommit 1 0 2\nprecommit 1 1 1\n"
+    + "prevote 999 2 7\nprevote 1000 2 7\nprecommit 1000 2 7\n"
+    + "precommit 9223372036854775807 0 8\nblock 8 6\n"
+
+  with_tool(() => {
+    write_file("votes.log", log)
+    result = run_command("--audit votes.log")
+    expect result.exit_code == 0 and result.stdout == """
+      With 3 voters, a block needs a weight of 3 out of 4.
+
+      block  round  prevotes        precommits
+      ● #0
+      ● #1       1  ███████··· 3 ✓  ███████··· 3 ✓
+      ○ #2       1  ███████··· 3 ✓  █████····· 2
+
+      ● finalized  ○ not finalized  ✓ enough weight
+      A double vote counts once, for every block.
+
+      voter  weight
+          0       2  is not blamed
+          1       1  is not blamed
+          2       1  is not blamed
+
+      Blocks: 2 known, 1 finalized.
+      Waiting votes: 4.
+      Missing blocks: #6, #7.
+      Blamed weight: 0 of 4, which is under a third.
+      All finalized blocks lie on one path.
+
+      """
+  })
+}
+
+test "a double precommit with enough weight finalizes every known block" with scenarios {
+  log = """
+    weights 3,1
+    block 1 0
+    block 2 1
+    block 3 1
+    block 4 3
+    block 9 8
+    prevote 1 0 1
+    prevote 1 1 1
+    precommit 1 0 1
+    precommit 1 1 1
+    precommit 2 0 1
+    precommit 2 0 2
+
+    """
+
+  with_tool(() => {
+    result = run_command("--audit -", input: log)
+    expect result.exit_code == 1 and result.stdout == """
+      With 2 voters, a block needs a weight of 3 out of 4.
+
+      block   round  prevotes        precommits
+      ● #0
+      ● #1        1  ██████████ 4 ✓  ██████████ 4 ✓
+      ├─● #2      2  ·········· 0    ███████··· 3 ✓
+      ● #3        2  ·········· 0    ███████··· 3 ✓
+      ● #4        2  ·········· 0    ███████··· 3 ✓
+
+      ● finalized  ○ not finalized  ✓ enough weight
+      A double vote counts once, for every block.
+
+      voter  weight
+          0       3  cast a double precommit in round 2: #1 and #2
+          1       1  is not blamed
+
+      Blocks: 4 known, 4 finalized.
+      Waiting votes: 0.
+      Missing blocks: #8.
+      Blamed weight: 3 of 4, which is a third or more.
+      CONFLICT: #2 and #3 are both finalized.
+
+      """
+  })
+}
+
 test "a log that's wrong or can't be read is refused like a wrong option" with scenarios {
   with_tool(() => {
     write_file(
@@ -241,6 +323,13 @@ test "a log that's wrong or can't be read is refused like a wrong option" with s
     expect run_command("--audit -") == refusal_of("the log has no weights")
     expect run_command("--audit other.log")
       == refusal_of("the log can't be read: \"other.log\": no such file or folder")
+  })
+}
+
+test "a vertical tab doesn't separate a log's words" with scenarios {
+  with_tool(() => {
+    expect run_command("--audit -", input: "weights 1\nblock\u{b}1 0\n")
+      == refusal_of("line 2: a line has to begin with weights, block, prevote or precommit")
   })
 }
 

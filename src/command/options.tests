@@ -1,4 +1,4 @@
-// Which command lines are refused, and what --help says.
+// How a command line is read, which ones are refused, and what --help says.
 import server/scenarios { read_file, run_command, write_file }
 import ../main { refusal_of, with_tool }
 
@@ -69,6 +69,46 @@ test "extreme numbers overflow nothing" with scenarios {
   )
 
   with_tool(() => { expect run_command(arguments).exit_code == 0 })
+}
+
+test "the last of a repeated option wins, but partitions add up" with scenarios {
+  arguments = "--voters 4 --double-voters 0,1 --double-voters 3 --ticks 9 --ticks 60"
+    + " --block-interval 10 --partition 0-15:0/1 --partition 10-25:0/2 --round 2"
+  with_tool(() => {
+    result = run_command(arguments)
+    expect result.exit_code == 0 and result.stdout == """
+      With 4 voters, a block needs a weight of 3 out of 4.
+      Partition from tick 0 to 15: 0 / 1
+      Partition from tick 10 to 25: 0 / 2
+
+      block   round  prevotes        precommits
+      ● #0
+      ├─○ #2      2  ██········ 1    ·········· 0
+      ├─○ #3      2  ██········ 1    ·········· 0
+      ● #1        2  ██████████ 4 ✓  ██████████ 4 ✓
+      ● #4        2  ██████████ 4 ✓  ██████████ 4 ✓  ← 2 blocks finalized at tick 42
+      ├─○ #6      2  ██········ 1    ·········· 0
+      ○ #5        2  █████····· 2    ·········· 0
+      ○ #7        2  ██········ 1    ·········· 0
+      ○ #8        2  ██········ 1    ·········· 0
+
+      ● finalized  ○ not finalized  ✓ enough weight
+      A tally counts every vote that was cast, even one that no node has received.
+      A double vote counts once, for every block.
+
+      voter  weight
+          0       1  finalized #4, and is in round 3
+          1       1  finalized #4, and is in round 3
+          2       1  finalized #4, and is in round 3
+          3       1  is dishonest, and cast 3 double votes
+
+      Blocks: 8 written, 2 finalized.
+      Messages: 127 sent, 13 lost.
+      Dishonest weight: 1 of 4, which is under a third.
+      All finalized blocks lie on one path.
+
+      """
+  })
 }
 
 test "a run's options can't go with --audit, even if they have their defaults" with scenarios {

@@ -41,6 +41,36 @@ test "a log that can't be written gives the report, a message and exit code 3" w
   })
 }
 
+test "the report of a lone voter is whole, though its log can't be written" with scenarios {
+  arguments = "--voters 1 --ticks 12 --forks 0 --record missing/run.log"
+  with_tool(() => {
+    result = run_command(arguments)
+    expect result.stderr.contains("the log wasn't written")
+    expect result.exit_code == 3 and result.stdout == """
+      With 1 voter, a block needs a weight of 1 out of 1.
+
+      block  round  prevotes        precommits
+      ● #0
+      ● #1       1  ██████████ 1 ✓  ██████████ 1 ✓
+      ● #2       1  ██████████ 1 ✓  ██████████ 1 ✓  ← 2 blocks finalized at tick 10
+      ○ #3       1  ·········· 0    ·········· 0
+
+      ● finalized  ○ not finalized  ✓ enough weight
+      A tally counts every vote that was cast, even one that no node has received.
+      A double vote counts once, for every block.
+
+      voter  weight
+          0       1  finalized #2, and is in round 2
+
+      Blocks: 3 written, 2 finalized.
+      Messages: 0 sent, 0 lost.
+      Dishonest weight: 0 of 1, which is under a third.
+      All finalized blocks lie on one path.
+
+      """
+  })
+}
+
 test "the conflict in README.md is recorded, and can be audited" with scenarios {
   with_tool(() => {
     recorded = run_command("{split_run} --ticks 45 --record run.log")

@@ -162,3 +162,177 @@ test "the first block is finalized in round 40 if that's when it's written" with
       """
   })
 }
+
+test "uneven weights keep finalizing, though liars scatter votes and messages are lost"
+    with scenarios {
+  arguments = "--weights 5,3,3,2,1 --double-voters 1,4 --tactic scatter --loss 20"
+    + " --ticks 90 --block-interval 8"
+  with_tool(() => {
+    result = run_command(arguments)
+    expect result.exit_code == 0 and result.stdout == """
+      With 5 voters, a block needs a weight of 10 out of 14.
+
+      block    round  prevotes         precommits
+      ● #0
+      ├─○ #2       2  ██········  4    ██········  4
+      ● #1         2  ██████████ 14 ✓  ██████████ 14 ✓
+      ● #3         2  ██████████ 14 ✓  ██████████ 14 ✓
+      ● #4         2  ██████████ 14 ✓  ██████████ 14 ✓  ← 3 blocks finalized at tick 48
+      ├─○ #7       3  ██········  4    ██········  4
+      ● #5         3  ██████████ 14 ✓  ██████████ 14 ✓  ← 1 block finalized at tick 79
+      ● #6         3  ██████████ 14 ✓  ██████████ 14 ✓
+      ● #8         3  ██████████ 14 ✓  ██████████ 14 ✓  ← 2 blocks finalized at tick 84
+      ○ #9         4  █████·····  7    ··········  0
+      ├─○ #11      4  ██········  4    ··········  0
+      │ ○ #13      4  ██········  3    ··········  0
+      ○ #10        4  ██········  3    ··········  0
+      ○ #12        4  ██········  3    ··········  0
+      ○ #14        4  ··········  0    ··········  0
+
+      ● finalized  ○ not finalized  ✓ enough weight
+      A tally counts every vote that was cast, even one that no node has received.
+      A double vote counts once, for every block.
+
+      voter  weight
+          0       5  finalized #8, and is in round 3
+          1       3  is dishonest, and cast 6 double votes
+          2       3  finalized #8, and is in round 4
+          3       2  finalized #8, and is in round 4
+          4       1  is dishonest, and cast 6 double votes
+
+      Blocks: 14 written, 6 finalized.
+      Messages: 209 sent, 41 lost.
+      Dishonest weight: 4 of 14, which is under a third.
+      All finalized blocks lie on one path.
+
+      """
+  })
+}
+
+test "a silent third casts no double votes, and nothing is finalized" with scenarios {
+  arguments =
+    "--voters 3 --double-voters 2 --tactic silent --ticks 30 --block-interval 10 --forks 0"
+  with_tool(() => {
+    result = run_command(arguments)
+    expect result.exit_code == 0 and result.stdout == """
+      With 3 voters, a block needs a weight of 3 out of 3.
+
+      block  round  prevotes      precommits
+      ● #0
+      ○ #1       1  ███······· 1  ·········· 0
+      ○ #2       1  ·········· 0  ·········· 0
+      ○ #3       1  ·········· 0  ·········· 0
+
+      ● finalized  ○ not finalized  ✓ enough weight
+      A tally counts every vote that was cast, even one that no node has received.
+      A double vote counts once, for every block.
+
+      voter  weight
+          0       1  finalized #0, and is in round 1
+          1       1  finalized #0, and is in round 1
+          2       1  is dishonest, and cast 0 double votes
+
+      Blocks: 3 written, 0 finalized.
+      Messages: 22 sent, 0 lost.
+      Dishonest weight: 1 of 3, which is a third or more.
+      All finalized blocks lie on one path.
+
+      """
+  })
+}
+
+test "an even split stalls, and then one round settles a long branch" with scenarios {
+  arguments =
+    "--voters 4 --forks 0 --block-interval 2 --partition 0-90:0,1/2,3 --ticks 130 --delay 2"
+  with_tool(() => {
+    result = run_command(arguments)
+    expect result.exit_code == 0 and result.stdout == """
+      With 4 voters, a block needs a weight of 3 out of 4.
+      Partition from tick 0 to 90: 0,1 / 2,3
+
+      block    round  prevotes        precommits
+      ● #0
+      ├─○ #3       2  ·········· 0    ·········· 0
+      │ ○ #6       2  ·········· 0    ·········· 0
+      │ ○ #9       2  ·········· 0    ·········· 0
+      │ ○ #10      2  ·········· 0    ·········· 0
+      │ ○ #11      2  ·········· 0    ·········· 0
+      │ ○ #16      2  ·········· 0    ·········· 0
+      │ ○ #17      2  ·········· 0    ·········· 0
+      │ ○ #18      2  ·········· 0    ·········· 0
+      │ ○ #20      2  ·········· 0    ·········· 0
+      │ ○ #22      2  ·········· 0    ·········· 0
+      │ ○ #24      2  ·········· 0    ·········· 0
+      │ ○ #27      2  ·········· 0    ·········· 0
+      │ ○ #31      2  ·········· 0    ·········· 0
+      │ ○ #32      2  ·········· 0    ·········· 0
+      │ ○ #34      2  ·········· 0    ·········· 0
+      │ ○ #35      2  ·········· 0    ·········· 0
+      │ ○ #37      2  ·········· 0    ·········· 0
+      │ ○ #38      2  ·········· 0    ·········· 0
+      │ ○ #40      2  ·········· 0    ·········· 0
+      │ ○ #42      2  ·········· 0    ·········· 0
+      │ ○ #43      2  ·········· 0    ·········· 0
+      │ ○ #44      2  ·········· 0    ·········· 0
+      │ ○ #46      2  ·········· 0    ·········· 0
+      ● #1         2  ██████████ 4 ✓  ██████████ 4 ✓
+      ● #2         2  ██████████ 4 ✓  ██████████ 4 ✓
+      ● #4         2  ██████████ 4 ✓  ██████████ 4 ✓
+      ● #5         2  ██████████ 4 ✓  ██████████ 4 ✓
+      ● #7         2  ██████████ 4 ✓  ██████████ 4 ✓
+      ● #8         2  ██████████ 4 ✓  ██████████ 4 ✓
+      ● #12        2  ██████████ 4 ✓  ██████████ 4 ✓
+      ● #13        2  ██████████ 4 ✓  ██████████ 4 ✓
+      ● #14        2  ██████████ 4 ✓  ██████████ 4 ✓
+      ● #15        2  ██████████ 4 ✓  ██████████ 4 ✓
+      ● #19        2  ██████████ 4 ✓  ██████████ 4 ✓
+      ● #21        2  ██████████ 4 ✓  ██████████ 4 ✓
+      ● #23        2  ██████████ 4 ✓  ██████████ 4 ✓
+      ● #25        2  ██████████ 4 ✓  ██████████ 4 ✓
+      ● #26        2  ██████████ 4 ✓  ██████████ 4 ✓
+      ● #28        2  ██████████ 4 ✓  ██████████ 4 ✓
+      ● #29        2  ██████████ 4 ✓  ██████████ 4 ✓
+      ● #30        2  ██████████ 4 ✓  ██████████ 4 ✓
+      ● #33        2  ██████████ 4 ✓  ██████████ 4 ✓
+      ● #36        2  ██████████ 4 ✓  ██████████ 4 ✓
+      ● #39        2  ██████████ 4 ✓  ██████████ 4 ✓
+      ● #41        2  ██████████ 4 ✓  ██████████ 4 ✓
+      ● #45        2  ██████████ 4 ✓  ██████████ 4 ✓
+      ● #47        2  ██████████ 4 ✓  ██████████ 4 ✓
+      ● #48        2  ██████████ 4 ✓  ██████████ 4 ✓  ← 25 blocks finalized at tick 104
+      ● #49        3  ██████████ 4 ✓  ██████████ 4 ✓
+      ● #50        3  ██████████ 4 ✓  ██████████ 4 ✓
+      ● #51        3  ██████████ 4 ✓  ██████████ 4 ✓
+      ● #52        3  ██████████ 4 ✓  ██████████ 4 ✓
+      ● #53        3  ██████████ 4 ✓  ██████████ 4 ✓  ← 5 blocks finalized at tick 113
+      ● #54        4  ██████████ 4 ✓  ██████████ 4 ✓
+      ● #55        4  ██████████ 4 ✓  ██████████ 4 ✓
+      ● #56        4  ██████████ 4 ✓  ██████████ 4 ✓
+      ● #57        4  ██████████ 4 ✓  ██████████ 4 ✓
+      ● #58        4  ███████··· 3 ✓  ██████████ 4 ✓  ← 5 blocks finalized at tick 121
+      ● #59        5  ██████████ 4 ✓  ██████████ 4 ✓
+      ● #60        5  ██████████ 4 ✓  ██████████ 4 ✓
+      ● #61        5  ██████████ 4 ✓  ██████████ 4 ✓
+      ● #62        5  ██████████ 4 ✓  ██████████ 4 ✓  ← 4 blocks finalized at tick 128
+      ○ #63        5  ██········ 1    ·········· 0
+      ○ #64        5  ·········· 0    ·········· 0
+      ○ #65        5  ·········· 0    ·········· 0
+
+      ● finalized  ○ not finalized  ✓ enough weight
+      A tally counts every vote that was cast, even one that no node has received.
+      A double vote counts once, for every block.
+
+      voter  weight
+          0       1  finalized #62, and is in round 6
+          1       1  finalized #62, and is in round 6
+          2       1  finalized #62, and is in round 6
+          3       1  finalized #62, and is in round 6
+
+      Blocks: 65 written, 39 finalized.
+      Messages: 738 sent, 205 lost.
+      Dishonest weight: 0 of 4, which is under a third.
+      All finalized blocks lie on one path.
+
+      """
+  })
+}
