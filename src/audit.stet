@@ -58,11 +58,13 @@ spec fn has_parents(tree: Tree, finalized: Map<BlockId, Round>) -> Bool {
 pub fn Audit.of(log: VoteLog, since: Round = 1) -> Audit {
   claim log.is_shown_by(result.view) and result.since == since
 
+  // Every vote for an unknown block is waiting, whichever round it's in.
+  claim result.waiting_count == log.votes.count(vote => not result.view.tree.has(vote.block))
+
   // None of these depends on `since`.
   claim identical(result.view, log.view())
     and identical(result.finalized, find_finalized(log.view()))
-  claim result.waiting_count == count_waiting(log, log.view())
-    and result.missing == log.missing_blocks()
+  claim result.missing == log.missing_blocks()
 
   view = log.view()
   finalized = find_finalized(view)

@@ -38,6 +38,11 @@ test "votes for blocks that aren't linked to genesis wait, and count for nothing
   expect audit.waiting_count == 3 and audit.missing == [3, 5, 7]
 }
 
+test "a vote for an unknown block waits in any round" {
+  round = each(1, 999, 1000, Int.max_value())
+  expect audit_of("1", "prevote {round} 0 7; precommit {round} 0 7").waiting_count == 2
+}
+
 test "enough double voters finalize every known block" {
   audit = audit_of(
     "3,1",
