@@ -149,11 +149,11 @@ All of these are in src/. NOTES.md has the rules that SPEC.md leaves open.
 | Files | What they have |
 |-|-|
 | tree, inventory, committee, view, waiting | Blocks, a node's list of them, weights, and the votes that someone has counted or is holding back |
-| rounds, node | What a round's votes say, and the rules that a node follows |
+| deepest, rounds, node | The deepest block that a step's votes back, a round's outcome, and the rules that a node follows |
 | cluster, safety, growth | All the nodes together, and the proof that they agree |
 | fetching | The proofs that a node gets the votes and blocks that it missed |
 | network, simulation | Delays, partitions, writers and double voters |
 | vote_log, log_format | A log's blocks and votes, and its text |
 | backing, blame, audit, accountability | What a log finalizes, who broke the rules, and the proofs about that |
-| options, drawing, report, main | The command |
+| options, tallying, drawing, report, main | The command |
 | command/ | Tests of the whole command: runs, options, `--record`, audits and `--since` |

@@ -1,6 +1,6 @@
 // All the blocks that a poll backs. A node only needs the deepest one, but an audit can't assume
 // that they lie on one path.
-import ./rounds { double_weight, is_voted_for }
+import ./deepest { double_weight, is_voted_for }
 import ./tree { BlockId, genesis }
 import ./view { Poll, View }
 

@@ -1,9 +1,9 @@
 // The honest nodes, and a record of everything that anyone has written or signed. Whoever drives a
 // cluster plays the network, the clock, the writers and the dishonest voters.
 import ./committee { Committee, Voter }
+import ./deepest { deepest_backed }
 import ./growth { conclusions_survive }
 import ./node { Action, Delay, Finality, Message, Node, Tick, accounts_for, is_final }
-import ./rounds { deepest_backed }
 import ./safety {
   deepest_has_every_backed_block, final_blocks_line_up, is_lawful, is_under_a_third,
 }

@@ -2,8 +2,8 @@
 import unicode
 import ./audit { Audit }
 import ./committee { Committee }
-import ./rounds { tallies }
 import ./simulation { Settlement, Simulation }
+import ./tallying { tallies }
 import ./tree { Block, BlockId, genesis }
 import ./view { Poll, Round, View }
 

@@ -2,7 +2,7 @@
 import ./committee { Committee, Weight }
 import ./inventory { Inventory }
 import ./log_format { LogParser }
-import ./rounds { tallies }
+import ./tallying { tallies }
 import ./tree { Block, BlockId, Tree, genesis }
 import ./view { Poll, View, Vote }
 import ./vote_log { VoteLog }
@@ -29,6 +29,9 @@ pub fn parents_from(shape: [u8]) -> List<BlockId> {
 pub fn path_to(parents: [BlockId], id: BlockId) -> List<BlockId> {
   if id == genesis { [genesis] } else { path_to(parents, parents[id - 1]) + [id] }
 }
+
+// Voters 0 and 1 may vote twice. They hold under a third of the weight.
+pub const uneven: List<Weight> = [1, 2, 2, 3, 3]
 
 pub fn committee_of(weights: [Weight]) -> Committee {
   Committee.of(weights) else panic("a test's weights are small")

@@ -1,10 +1,9 @@
 // The rules that an honest node follows. A node has no clock or network of its own: it's given the
 // time and the messages, and it returns what it wants to send.
 import ./committee { Committee, Voter }
+import ./deepest { deepest_backed, deepest_follows_the_ballots }
 import ./inventory { Inventory }
-import ./rounds {
-  Outcome, concludes, deepest_backed, deepest_follows_the_ballots, is_stopped_at, outcome_of,
-}
+import ./rounds { Outcome, concludes, is_stopped_at, outcome_of }
 import ./tree { Block, BlockId, Tree, genesis }
 import ./view { Poll, Round, View, Vote }
 import ./waiting { Waiting }

@@ -4,11 +4,10 @@
 // voter. So once a round's precommits back a block, no view can rule that block out, every estimate
 // includes it, and every honest vote in a later round descends from it.
 import ./committee { Committee, Voter }
+import ./deepest { deepest_backed }
 import ./growth { stays_concluded, tallies_only_grow }
 import ./node { Finality, builds_on_round, is_final, is_justified }
-import ./rounds {
-  Outcome, concludes, deepest_backed, goes_no_further, opposes, outcome_of, rules_out,
-}
+import ./rounds { Outcome, concludes, goes_no_further, opposes, outcome_of, rules_out }
 import ./tree { BlockId }
 import ./view { Poll, Round, View, Vote }
 

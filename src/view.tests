@@ -1,10 +1,10 @@
 import ./committee { Weight }
 import ./fixtures { count_all, forked, parents_from, plain_support, tally, view_of, votes_from }
-import ./rounds
+import ./tallying
 
 const poll = Poll { round: 1, step: :prevote }
 
-fn tallies(view: View) -> List<Int> { rounds.tallies(view, poll, [0, 1, 2, 3, 4, 5, 6]) }
+fn tallies(view: View) -> List<Int> { tallying.tallies(view, poll, [0, 1, 2, 3, 4, 5, 6]) }
 
 test "a vote supports its block and every ancestor" {
   var view = view_of([1, 10, 100], forked)
