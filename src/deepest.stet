@@ -1,4 +1,8 @@
 // The search for the deepest block that a poll backs.
+//
+// It slides ballots toward genesis, moving only the newest ones, and lets them leap over blocks
+// that can't be backed. That's quick enough for a node to do on every tick, but it never learns
+// those blocks' support, which is why tallying.stet moves ballots in a way of its own.
 import ./committee { Voter }
 import ./tree { BlockId, Tree, genesis }
 import ./view { Ballot, Poll, View, is_sound }
@@ -41,21 +45,21 @@ pub fn deepest_backed(view: View, poll: Poll) -> BlockId? {
     }
   }
 
-  var tips = view.ballots(poll)
+  var slid = view.ballots(poll)
   proof everyone_supports_genesis(view, poll)
-  turnout = view.committee.weigh(voter => tips[voter] is not :absent)
+  turnout = view.committee.weigh(voter => slid[voter] is not :absent)
   prove turnout == view.support(poll, genesis)
   if turnout < view.committee.threshold() { return none }
 
   // The newest votes slide toward genesis, until enough of them meet. Now and then they leap to the
   // next block where they can meet others, since their branch may have split off long ago.
-  var steps = 0, top = newest_tip(tips)
+  var steps = 0, top = newest_tip(slid)
   loop {
     decreases top
     invariant 0 <= steps < steps_between_leaps
-    invariant have_slid(view, poll, tips) and is_newest_tip(tips, top)
+    invariant have_slid(view, poll, slid) and is_newest_tip(slid, top)
 
-    if have_enough_met(view, proof_only(poll), tips, top) {
+    if have_enough_met(view, proof_only(poll), slid, top) {
       prove every newer: BlockId {
         if newer > top and view.backs(poll, newer) {
           view.committee.is_supermajority(double_weight(view, poll))
@@ -72,26 +76,26 @@ pub fn deepest_backed(view: View, poll: Poll) -> BlockId? {
 
     steps = (steps + 1) % steps_between_leaps
     next = if steps == 0 {
-      next_meeting(view.tree, tips, top)
+      next_meeting(view.tree, slid, top)
     } else {
       view.tree.rewind(top, top - 1)
     }
 
-    spec before = tips
-    for edit tip in tips {
-      if tip == :single(top) { tip = :single(next) }
+    spec before = slid
+    for edit ballot in slid {
+      if ballot == :single(top) { ballot = :single(next) }
     }
 
-    proof nothing_backed_is_passed(view, poll, before, tips, top, next)
-    top = newest_tip(tips)
+    proof nothing_backed_is_passed(view, poll, before, slid, top, next)
+    top = newest_tip(slid)
   }
 }
 
-// The tips are a poll's ballots, each moved back along its path, but not past a backed block.
-spec fn have_slid(view: View, poll: Poll, tips: [Ballot]) -> Bool {
-  tips.size == view.committee.weights.size and every voter, tip in tips {
+// These are a poll's ballots, each moved back along its path, but not past a backed block.
+spec fn have_slid(view: View, poll: Poll, slid: [Ballot]) -> Bool {
+  slid.size == view.committee.weights.size and every voter, ballot in slid {
     if view.ballot(poll, voter) is :single(from) {
-      tip is :single(to)
+      ballot is :single(to)
         and view.tree.has(to)
         and view.tree.descends(from, to)
         and every block: BlockId {
@@ -100,41 +104,41 @@ spec fn have_slid(view: View, poll: Poll, tips: [Ballot]) -> Bool {
           }
         }
     } else {
-      tip == view.ballot(poll, voter)
+      ballot == view.ballot(poll, voter)
     }
   }
 }
 
-spec fn is_newest_tip(tips: [Ballot], top: BlockId) -> Bool {
-  (top == genesis or tips.has(:single(top))) and every tip in tips {
-    if tip is :single(block) { block <= top }
+spec fn is_newest_tip(slid: [Ballot], top: BlockId) -> Bool {
+  (top == genesis or slid.has(:single(top))) and every ballot in slid {
+    if ballot is :single(block) { block <= top }
   }
 }
 
-fn newest_tip(tips: [Ballot]) -> BlockId {
-  claim is_newest_tip(tips, result)
+fn newest_tip(slid: [Ballot]) -> BlockId {
+  claim is_newest_tip(slid, result)
 
   var newest = genesis
-  for tip in tips {
-    if tip is :single(block) { newest = max(newest, block) }
+  for ballot in slid {
+    if ballot is :single(block) { newest = max(newest, block) }
   }
 
   newest
 }
 
-fn have_enough_met(view: View, poll: ProofOnly<Poll>, tips: [Ballot], top: BlockId) -> Bool {
-  proved require have_slid(view, poll, tips), is_newest_tip(tips, top)
+fn have_enough_met(view: View, poll: ProofOnly<Poll>, slid: [Ballot], top: BlockId) -> Bool {
+  proved require have_slid(view, poll, slid), is_newest_tip(slid, top)
   claim result == view.backs(poll, top)
 
-  support = view.committee.weigh(voter => tips[voter].covers(top))
+  support = view.committee.weigh(voter => slid[voter].covers(top))
   prove support <= view.support(poll, top)
   support >= view.committee.threshold()
 }
 
-// No other tip descends from a block on the path to `top` that's past `next`.
-spec fn is_alone_until(tree: Tree, tips: [Ballot], top: BlockId, next: BlockId) -> Bool {
-  tree.has(next) and next < top and tree.descends(top, next) and every tip in tips {
-    if tip is :single(other) and other != top {
+// No other ballot's block descends from a block on the path to `top` that's past `next`.
+spec fn is_alone_until(tree: Tree, slid: [Ballot], top: BlockId, next: BlockId) -> Bool {
+  tree.has(next) and next < top and tree.descends(top, next) and every ballot in slid {
+    if ballot is :single(other) and other != top {
       every block: BlockId {
         if tree.descends(top, block) and tree.descends(other, block) { block <= next }
       }
@@ -142,15 +146,17 @@ spec fn is_alone_until(tree: Tree, tips: [Ballot], top: BlockId, next: BlockId) 
   }
 }
 
-// The deepest block that the path to `top` shares with another tip's, or else genesis.
-fn next_meeting(tree: Tree, tips: [Ballot], top: BlockId) -> BlockId {
-  proved require top != genesis, is_newest_tip(tips, top), every tip in tips { is_sound(tip, tree) }
-  claim is_alone_until(tree, tips, top, result)
+// The deepest block that the path to `top` shares with another ballot's, or else genesis.
+fn next_meeting(tree: Tree, slid: [Ballot], top: BlockId) -> BlockId {
+  proved require top != genesis,
+    is_newest_tip(slid, top),
+    every ballot in slid { is_sound(ballot, tree) }
+  claim is_alone_until(tree, slid, top, result)
 
   var meeting = genesis
   proof tree.is_rooted(top)
-  for tip in tips {
-    if tip is :single(other) and meeting < other < top {
+  for ballot in slid {
+    if ballot is :single(other) and meeting < other < top {
       meeting = max(meeting, tree.common_ancestor(top, other))
     }
   }
@@ -181,8 +187,8 @@ proof fn nothing_backed_is_passed(
     not view.backs(poll, top),
     is_alone_until(view.tree, before, top, next)
   require after.size == before.size,
-    every voter, tip in before {
-      after[voter] == if tip == :single(top) { :single(next) } else { tip }
+    every voter, ballot in before {
+      after[voter] == if ballot == :single(top) { :single(next) } else { ballot }
     }
 
   claim have_slid(view, poll, after)

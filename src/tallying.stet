@@ -1,4 +1,8 @@
 // The support for each block that a report shows.
+//
+// It rewinds every ballot to each of the blocks in turn, since it needs the exact support even of a
+// block that isn't backed. deepest.stet's sliding skips such blocks, but it can find one that it
+// wasn't given, without visiting all the blocks on the way.
 import ./tree { BlockId, Tree }
 import ./view { Ballot, Poll, View, is_sound }
 
@@ -10,52 +14,56 @@ pub fn tallies(view: View, poll: Poll, blocks: [BlockId]) -> List<Int> {
     result[at] == view.support(poll, block) and result[at] <= view.committee.total
   }
 
-  var weights = List.filled(blocks.size, 0), tips = view.ballots(poll)
+  var weights = List.filled(blocks.size, 0), rewound = view.ballots(poll)
   for at, block in reverse blocks {
     invariant are_rewound(
       view,
       poll,
-      tips,
+      rewound,
       if at < blocks.size { blocks[at] } else { Int.max_value() },
     )
 
-    tips = rewound(view.tree, tips, block)
-    weights[at] = support_at(view, proof_only(poll), tips, block)
+    rewound = rewind_all(view.tree, rewound, block)
+    weights[at] = support_at(view, proof_only(poll), rewound, block)
   }
 
   weights
 }
 
-// The tips are a poll's ballots, each moved back to its first ancestor that's no newer than
-// `limit`.
-spec fn are_rewound(view: View, poll: Poll, tips: [Ballot], limit: BlockId) -> Bool {
-  tips.size == view.committee.weights.size
-    and every voter, tip in tips { is_rewound(view.tree, view.ballot(poll, voter), tip, limit) }
+// These are a poll's ballots, each moved back to its first ancestor that's no newer than `limit`.
+spec fn are_rewound(view: View, poll: Poll, rewound: [Ballot], limit: BlockId) -> Bool {
+  rewound.size == view.committee.weights.size and every voter, moved in rewound {
+    is_rewound(view.tree, view.ballot(poll, voter), moved, limit)
+  }
 }
 
-spec fn is_rewound(tree: Tree, ballot: Ballot, tip: Ballot, limit: BlockId) -> Bool {
+spec fn is_rewound(tree: Tree, ballot: Ballot, moved: Ballot, limit: BlockId) -> Bool {
   if ballot is :single(from) {
-    tip is :single(to)
+    moved is :single(to)
       and to <= limit
       and tree.has(to)
       and every block in 0..=limit { tree.descends(to, block) == tree.descends(from, block) }
   } else {
-    tip == ballot
+    moved == ballot
   }
 }
 
-fn rewound(tree: Tree, tips: [Ballot], limit: BlockId) -> List<Ballot> {
-  claim result.size == tips.size
-  claim every voter, tip in tips {
-    if is_sound(tip, tree) { is_rewound(tree, tip, result[voter], limit) }
+fn rewind_all(tree: Tree, ballots: [Ballot], limit: BlockId) -> List<Ballot> {
+  claim result.size == ballots.size
+  claim every voter, ballot in ballots {
+    if is_sound(ballot, tree) { is_rewound(tree, ballot, result[voter], limit) }
   }
 
-  tips.map(tip => if tip is :single(block) { :single(tree.rewind(block, limit)) } else { tip })
+  ballots.map(ballot => if ballot is :single(block) {
+    :single(tree.rewind(block, limit))
+  } else {
+    ballot
+  })
 }
 
-fn support_at(view: View, poll: ProofOnly<Poll>, tips: [Ballot], block: BlockId) -> Int {
-  proved require are_rewound(view, poll, tips, block)
+fn support_at(view: View, poll: ProofOnly<Poll>, rewound: [Ballot], block: BlockId) -> Int {
+  proved require are_rewound(view, poll, rewound, block)
   claim result == view.support(poll, block) and result <= view.committee.total
 
-  view.committee.weigh(voter => tips[voter].covers(block))
+  view.committee.weigh(voter => rewound[voter].covers(block))
 }
