@@ -11,14 +11,7 @@ pub type Backing =
 pub fn is_backed(view: View, poll: Poll, block: BlockId) -> Bool {
   claim result == view.backs(poll, block)
 
-  ballots = view.ballots(poll)
-  weight = view.committee.weigh(voter => match ballots[voter] {
-    :absent => false
-    :single(tip) => view.tree.is_descendant(tip, block)
-    :double(_, _) => true
-  })
-
-  weight >= view.committee.threshold()
+  view.has_enough(poll, tip => view.tree.is_descendant(tip, block))
 }
 
 pub fn backing_of(view: View, poll: Poll) -> Backing {

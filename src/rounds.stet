@@ -24,14 +24,7 @@ pub spec fn rules_out(view: View, poll: Poll, block: BlockId) -> Bool {
 fn is_ruled_out(view: View, poll: Poll, block: BlockId) -> Bool {
   claim result == rules_out(view, poll, block)
 
-  ballots = view.ballots(poll)
-  against = view.committee.weigh(voter => match ballots[voter] {
-    :absent => false
-    :single(tip) => not view.tree.is_descendant(tip, block)
-    :double(_, _) => true
-  })
-
-  against >= view.committee.threshold()
+  view.has_enough(poll, tip => not view.tree.is_descendant(tip, block))
 }
 
 pub spec fn goes_no_further(ballot: Ballot, tree: Tree, block: BlockId) -> Bool {
@@ -48,14 +41,7 @@ pub spec fn stops_at(view: View, poll: Poll, block: BlockId) -> Bool {
 pub fn is_stopped_at(view: View, poll: Poll, block: BlockId) -> Bool {
   claim result == stops_at(view, poll, block)
 
-  ballots = view.ballots(poll)
-  weight = view.committee.weigh(voter => match ballots[voter] {
-    :absent => false
-    :single(tip) => tip == block or not view.tree.is_descendant(tip, block)
-    :double(_, _) => true
-  })
-
-  weight >= view.committee.threshold()
+  view.has_enough(poll, tip => tip == block or not view.tree.is_descendant(tip, block))
 }
 
 // The view shows that the round can finalize nothing but the estimate and its ancestors.

@@ -240,6 +240,18 @@ pub spec fn View.backs(self, poll: Poll, block: BlockId) -> Bool {
   @committee.is_supermajority(@support(poll, block))
 }
 
+// Whether a supermajority has voted for blocks that pass a test. A double voter always counts.
+pub fn View.has_enough(self, poll: Poll, passes: fn(BlockId) -> Bool) -> Bool {
+  ballots = @ballots(poll)
+  weight = @committee.weigh(voter => match ballots[voter] {
+    :absent => false
+    :single(tip) => passes(tip)
+    :double(_, _) => true
+  })
+
+  weight >= @committee.threshold()
+}
+
 // A vote for a block also supports all its ancestors.
 pub proof fn View.ancestors_have_the_support(self, poll: Poll, block: BlockId, ancestor: BlockId) {
   require @tree.descends(block, ancestor)
