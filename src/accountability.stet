@@ -102,17 +102,17 @@ proof fn same_ballot(world: View, log: VoteLog, view: View, poll: Poll, voter: V
 // The voters who aren't blamed kept the rules that safety rests on. So if they had over two thirds
 // of the weight, there would be no conflict.
 pub proof fn a_conflict_blames_a_third(audit: Audit) {
-  claim if audit.conflict() is not none { 3 * audit.blamed_weight() >= audit.view.committee.total }
+  claim if audit.conflict is not none { 3 * audit.blamed_weight() >= audit.view.committee.total }
 
   view = audit.view
   blamed = blamed_voters(audit, audit.offenses.size)
 
-  if audit.conflict() is none { return }
+  if audit.conflict is none { return }
 
   // The log is a lawful world if the blamed voters are taken as the dishonest ones.
   prove is_lawful(view, blamed)
 
-  if audit.conflict() is some((a, b)) and 3 * audit.blamed_weight() < view.committee.total {
+  if audit.conflict is some((a, b)) and 3 * audit.blamed_weight() < view.committee.total {
     final_blocks_line_up(
       view,
       blamed,
@@ -141,7 +141,7 @@ pub proof fn order_and_repeats_change_nothing(
   votes: List<Vote>,
   other_blocks: List<Block>,
   other_votes: List<Vote>,
-  since: Round,
+  since: Round?,
 ) {
   require every vote in votes { vote.voter < committee.weights.size }
   require every block: Block { blocks.has(block) == other_blocks.has(block) }
@@ -154,7 +154,7 @@ pub proof fn order_and_repeats_change_nothing(
   same_lines_make_one_log(log, other)
 }
 
-pub proof fn excuses_blame_nobody_new(log: VoteLog, since: Round, voter: Voter) {
+pub proof fn excuses_blame_nobody_new(log: VoteLog, since: Round?, voter: Voter) {
   require voter < log.committee.weights.size
   claim if Audit.of(log, since).offenses[voter] is not none {
     Audit.of(log).offenses[voter] is not none
@@ -162,26 +162,26 @@ pub proof fn excuses_blame_nobody_new(log: VoteLog, since: Round, voter: Voter) 
 }
 
 // Whoever caused a conflict is still named, however much the newer offenders weigh.
-pub proof fn a_conflict_excuses_nobody(log: VoteLog, since: Round, voter: Voter) {
+pub proof fn a_conflict_excuses_nobody(log: VoteLog, since: Round?, voter: Voter) {
   require voter < log.committee.weights.size
 
   spec audit = Audit.of(log, since)
-  claim if audit.conflict() is not none {
+  claim if audit.conflict is not none {
     (audit.offenses[voter] is none) == (Audit.of(log).offenses[voter] is none)
   }
 }
 
 // Whatever the voter did earlier, and whether or not there's a conflict.
 pub proof fn no_later_offense_is_hidden(audit: Audit, voter: Voter, poll: Poll) {
-  require poll.round >= audit.since, offense_in(audit.view, poll, voter) is not none
+  require poll.round >= audit.excuse.since(), offense_in(audit.view, poll, voter) is not none
   claim audit.offenses[voter] is some(:double(named, _, _) | :unfounded(named, _))
-    and named.round >= audit.since
+    and named.round >= audit.excuse.since()
 }
 
-pub proof fn excuses_only_change_the_blame(log: VoteLog, since: Round) {
+pub proof fn excuses_only_change_the_blame(log: VoteLog, since: Round?) {
   spec audit = Audit.of(log, since)
   spec full = Audit.of(log)
   claim identical(audit.view, full.view) and identical(audit.finalized, full.finalized)
   claim audit.waiting_count == full.waiting_count and audit.missing == full.missing
-  claim audit.conflict() == full.conflict()
+  claim audit.conflict == full.conflict
 }

@@ -6,22 +6,44 @@ import ./tree { BlockId, Tree, genesis }
 import ./view { Poll, Round, View }
 import ./vote_log { VoteLog }
 
+// What came of asking to excuse the offenses before some round.
+pub type Excuse =
+  | not_asked
+  | granted(since: Round)
+  | denied(since: Round)  // Finalized blocks conflict, and the voters behind that have to be named.
+
+// The offenses from this round on are shown ahead of older ones, even if those aren't excused.
+pub fn Excuse.since(self) -> Round {
+  match self {
+    :not_asked => 1
+    :granted(since) | :denied(since) => since
+  }
+}
+
 pub type Audit {
   pub readonly view: View,
   pub readonly finalized: Map<BlockId, Round>,  // The earliest round for each, without genesis.
-  pub readonly since: Round,  // Earlier offenses are excused, unless there's a conflict.
+  pub readonly conflict: (BlockId, BlockId)?,
+  pub readonly excuse: Excuse,
   pub readonly offenses: List<Offense?>,  // In the committee's order.
   pub readonly waiting_count: Size,
   pub readonly missing: List<BlockId>,
 }
   claim @offenses.size == @view.committee.weights.size
+  claim if @conflict is some((a, b)) {
+    @finalized.has(a) and @finalized.has(b) and not @view.tree.on_one_path(a, b)
+  } else {
+    is_one_path(@view.tree, @finalized)
+  }
+
+  claim @excuse is :not_asked or (@excuse is :granted(_)) == is_one_path(@view.tree, @finalized)
 
   // Even in a conflict, an old offense doesn't hide a new one.
   claim every voter, offense in @offenses {
-    if not is_one_path(@view.tree, @finalized) and is_clean_since(@view, voter, @since) {
+    if not is_one_path(@view.tree, @finalized) and is_clean_since(@view, voter, @excuse.since()) {
       is_first_offense(@view, voter, 1, offense)
     } else {
-      is_first_offense(@view, voter, @since, offense)
+      is_first_offense(@view, voter, @excuse.since(), offense)
     }
   }
 
@@ -55,8 +77,9 @@ spec fn has_parents(tree: Tree, finalized: Map<BlockId, Round>) -> Bool {
   }
 }
 
-pub fn Audit.of(log: VoteLog, since: Round = 1) -> Audit {
-  claim log.is_shown_by(result.view) and result.since == since
+pub fn Audit.of(log: VoteLog, since: Round? = none) -> Audit {
+  claim log.is_shown_by(result.view)
+  claim (result.excuse is :not_asked) == (since is none) and result.excuse.since() == (since else 1)
 
   // Every vote for an unknown block is waiting, whichever round it's in.
   claim result.waiting_count == log.votes.count(vote => not result.view.tree.has(vote.block))
@@ -64,22 +87,34 @@ pub fn Audit.of(log: VoteLog, since: Round = 1) -> Audit {
   // None of these depends on `since`.
   claim identical(result.view, log.view())
     and identical(result.finalized, find_finalized(log.view()))
-  claim result.missing == log.missing_blocks()
+  claim result.conflict == find_conflict(result.view.tree, result.finalized)
+    and result.missing == log.missing_blocks()
 
   view = log.view()
   finalized = find_finalized(view)
-  var offenses = find_offenses(view, since)
+  conflict = find_conflict(view.tree, finalized)
+  excuse: Excuse = match since {
+    none => :not_asked
+    some(round) => if conflict is none { :granted(round) } else { :denied(round) }
+  }
 
-  // The voters behind a conflict are named, however long ago their offenses were.
-  if since > 1 and find_conflict(view.tree, finalized) is not none {
+  offenses = offenses_to_show(view, excuse)
+  waiting_count = count_waiting(log, view)
+  missing = log.missing_blocks()
+  Audit { view, finalized, conflict, excuse, offenses, waiting_count, missing }
+}
+
+fn offenses_to_show(view: View, excuse: Excuse) -> List<Offense?> {
+  var offenses = find_offenses(view, excuse.since())
+
+  // No round comes before round 1, so from there a second search would only repeat the first.
+  if excuse is :denied(since) and since > 1 {
     for voter, earliest in find_offenses(view) {
       if offenses[voter] is none { offenses[voter] = earliest }
     }
   }
 
-  waiting_count = count_waiting(log, view)
-  missing = log.missing_blocks()
-  Audit { view, finalized, since, offenses, waiting_count, missing }
+  offenses
 }
 
 fn count_waiting(log: VoteLog, view: View) -> Size {
@@ -213,16 +248,6 @@ pub fn Audit.blamed_weight(self) -> Int {
   claim result == @view.committee.weight_of(voter => @offenses.get(voter) is some(some(_)))
 
   @view.committee.weigh(voter => @offenses[voter] is not none)
-}
-
-pub fn Audit.conflict(self) -> (BlockId, BlockId)? {
-  claim if result is some((a, b)) {
-    @finalized.has(a) and @finalized.has(b) and not @view.tree.on_one_path(a, b)
-  } else {
-    is_one_path(@view.tree, @finalized)
-  }
-
-  find_conflict(@view.tree, @finalized)
 }
 
 // The two lowest finalized children at the first fork among the finalized blocks.

@@ -7,7 +7,7 @@ import ./plain_audit { PlainLog, random_log }
 import ./report { describe_audit }
 import ./simulation { Scenario, Tactic, run }
 
-fn audit_of(weights: Str, entries: Str, since: Round = 1) -> Audit {
+fn audit_of(weights: Str, entries: Str, since: Round? = none) -> Audit {
   Audit.of(log_of(weights, entries), since)
 }
 
@@ -19,7 +19,7 @@ test "a block is finalized by the earliest round that has enough precommits for 
       + "precommit 4 0 10; precommit 4 1 30; precommit 4 2 20",
   )
 
-  expect audit.finalized == Map.of_pairs([(10, 4), (20, 9)]) and audit.conflict() is none
+  expect audit.finalized == Map.of_pairs([(10, 4), (20, 9)]) and audit.conflict is none
 }
 
 test "prevotes, precommits of different rounds, and exactly two thirds finalize nothing" {
@@ -59,7 +59,7 @@ test "a conflict names the two lowest finalized children at the first fork" {
       + "precommit 1 0 7; precommit 2 0 5; precommit 3 0 4; precommit 4 0 6",
   )
 
-  expect audit.conflict() == (3, 6)
+  expect audit.conflict == (3, 6)
 }
 
 // Voters 0 and 1 finalize both blocks by double precommits in round 1. Voters 1 and 2 cast
@@ -72,7 +72,7 @@ const late_prevotes = Poll { round: 5, step: :prevote }
 
 test "nobody is excused in a conflict, whatever the new offenders weigh, but new offenses show" {
   audit = audit_of(each("7,1,2", "6,1,2", "1,8,2"), old_conflict, since: 2)
-  expect audit.conflict() == (1, 2)
+  expect audit.conflict == (1, 2)
   expect audit.offenses == [
     :double(Poll { round: 1, step: :precommit }, 1, 2),
     :unfounded(late_prevotes, 1),
@@ -92,8 +92,8 @@ test "an audit matches a plain reading of the rules" {
     expect audit.offenses == List.filled_by(plain.weights.size, voter => plain.offense(voter))
 
     parents = audit.finalized.map((id, _) => audit.view.tree.parent(id))
-    expect (audit.conflict() is not none) == (Set.of(parents).size < parents.size)
-    if audit.conflict() is not none {
+    expect (audit.conflict is not none) == (Set.of(parents).size < parents.size)
+    if audit.conflict is not none {
       expect 3 * audit.blamed_weight() >= plain.weights.sum()
       conflict_count += 1
     }
@@ -107,7 +107,7 @@ test "an audit matches a plain reading of the rules" {
 
 test "an audit since any round matches a plain reading too, and only changes the blame" {
   set_time_limit(120s)
-  var refused_count = 0, excused_count = 0, uncovered_count = 0
+  var conflict_count = 0, excused_count = 0, uncovered_count = 0
   for seed in 0..2000 {
     plain = random_log(seed)
     log = plain.vote_log()
@@ -119,23 +119,24 @@ test "an audit since any round matches a plain reading too, and only changes the
 
       voters = List.filled_by(plain.weights.size, voter => voter)
       recent = voters.map(voter => plain.offense(voter, since))
-      is_refused = full.conflict() is not none
-      expect audit.conflict() is none or 3 * audit.blamed_weight() >= plain.weights.sum()
-      if is_refused { refused_count += 1 }
+      has_conflict = full.conflict is not none
+      expect audit.excuse == if has_conflict { :denied(since) } else { :granted(since) }
+      expect audit.conflict is none or 3 * audit.blamed_weight() >= plain.weights.sum()
+      if has_conflict { conflict_count += 1 }
 
       for voter, offense in audit.offenses {
         earliest = full.offenses[voter]
         expect offense
-          == if is_refused and recent[voter] is none { earliest } else { recent[voter] }
+          == if has_conflict and recent[voter] is none { earliest } else { recent[voter] }
         expect offense is none or earliest is not none
-        expect audit.conflict() is none or (offense is none) == (earliest is none)
+        expect audit.conflict is none or (offense is none) == (earliest is none)
         if offense is none and earliest is not none { excused_count += 1 }
         if offense is not none and offense != earliest { uncovered_count += 1 }
       }
     }
   }
 
-  expect refused_count > 200 and excused_count > 500 and uncovered_count > 500
+  expect conflict_count > 200 and excused_count > 500 and uncovered_count > 500
 }
 
 test "reordering or repeating a log's lines doesn't change its audit" (seed: Int) {
@@ -177,7 +178,7 @@ test "the audit of a recorded run blames only liars, and finalizes all that the 
   audit = Audit.of(parse_log(format_log(VoteLog.of(cluster.world))))
   expect cluster.nodes.all((voter, _) => audit.offenses[voter] is none)
   expect simulation.settled.all((id, _) => audit.finalized.has(id))
-  expect audit.conflict() is not none or cluster.conflict() is none
+  expect audit.conflict is not none or cluster.conflict() is none
   expect audit.view.tree == cluster.world.tree
   expect audit.waiting_count == 0 and audit.missing.is_empty()
 }

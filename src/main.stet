@@ -48,9 +48,8 @@ fn run_audit(path: Path?, only_round: Round?, since: Round?) -> u8 {
     }
   }
 
-  audit = Audit.of(log, since else 1)
-  text = report.describe_audit(audit, only_round, shows_since: since is not none)
-  print_report(text, audit.conflict() is not none)
+  audit = Audit.of(log, since)
+  print_report(report.describe_audit(audit, only_round), audit.conflict is not none)
 }
 
 fn read_log(path: Path?) -> VoteLog {

@@ -94,14 +94,14 @@ fn describe_ending(simulation: Simulation) -> Text {
     """
 }
 
-pub fn describe_audit(audit: Audit, only_round: Round?, shows_since: Bool = false) -> Text {
+pub fn describe_audit(audit: Audit, only_round: Round?) -> Text {
   committee = audit.view.committee
   [
     describe_committee(committee),
     draw_audited_tree(audit, only_round),
     marks + double_votes,
     voter_table(committee, voter => describe_offense(audit.offenses[voter])),
-    describe_findings(audit, shows_since),
+    describe_findings(audit),
   ].join("\n")
 }
 
@@ -115,25 +115,26 @@ fn describe_offense(offense: Offense?) -> Text {
   }
 }
 
-fn describe_blamed_weight(audit: Audit, shows_since: Bool, has_conflict: Bool) -> Text {
+fn describe_blamed_weight(audit: Audit) -> Text {
   share = describe_share(audit.view.committee, audit.blamed_weight())
-  if not shows_since { return "Blamed weight: {share}." }
-  if not has_conflict { return "Blamed weight since round {audit.since}: {share}." }
-  """
-    Nobody is excused, because finalized blocks conflict.
-    Blamed weight since round 1: {share}.
-    """
+  match audit.excuse {
+    :not_asked => "Blamed weight: {share}."
+    :granted(since) => "Blamed weight since round {since}: {share}."
+    :denied(_) => """
+      Nobody is excused, because finalized blocks conflict.
+      Blamed weight since round 1: {share}.
+      """
+  }
 }
 
-fn describe_findings(audit: Audit, shows_since: Bool) -> Text {
+fn describe_findings(audit: Audit) -> Text {
   missing = if audit.missing.is_empty() {
     "none"
   } else {
     audit.missing.map(id => "#{id}").join(", ")
   }
 
-  conflict = audit.conflict()
-  verdict = if conflict is some((a, b)) {
+  verdict = if audit.conflict is some((a, b)) {
     "CONFLICT: #{a} and #{b} are both finalized."
   } else {
     no_conflict
@@ -143,7 +144,7 @@ fn describe_findings(audit: Audit, shows_since: Bool) -> Text {
     Blocks: {audit.view.tree.blocks().size} known, {audit.finalized.size} finalized.
     Waiting votes: {audit.waiting_count}.
     Missing blocks: {missing}.
-    {describe_blamed_weight(audit, shows_since, has_conflict: conflict is not none)}
+    {describe_blamed_weight(audit)}
     {verdict}
 
     """
