@@ -6,7 +6,7 @@ import cli
 import io
 import ./audit { Audit }
 import ./log_format { LogError, LogParser, format_log }
-import ./options { Mistake, Options, has_only_audit_options }
+import ./options { Options }
 import ./report
 import ./simulation
 import ./view { Round }
@@ -14,11 +14,10 @@ import ./vote_log { VoteLog }
 
 fn main() -> u8 {
   options = cli.read<Options>("finality") catch e { return cli.report(e) }
-  file = options.audit else return run_simulation(options)
-  if not has_only_audit_options(Env.args().map(argument => "{argument}")) {
-    return refuse(Mistake.not_for_an_audit.message)
-  }
+  arguments = Env.args().map(argument => "{argument}")
+  options.check_combination(arguments) catch mistake { return refuse(mistake.message) }
 
+  file = options.audit else return run_simulation(options)
   run_audit(file.path(), options.round, options.since)
 }
 

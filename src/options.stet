@@ -58,19 +58,26 @@ pub table Mistake  | message: LogLine {
   not_for_a_run    | "--since only goes with --audit"
 }
 
-// Whether a valid command line has only an audit's options. This goes by its words, since Options
-// can't tell a default from a value that was given. No value begins with two dashes.
-pub fn has_only_audit_options(arguments: [Text]) -> Bool {
-  arguments.all(
-    word => not word.starts_with("--")
-      or word.cut('=').0 is "--audit" | "--round" | "--since" | "--"
-  )
+// Fails if options were given that don't go together. `arguments` is the command line that they
+// were read from.
+pub fn Options.check_combination(self, arguments: [Text]) {
+  if @audit is not none {
+    if not arguments.all(word => suits_an_audit(word)) { fail Mistake.not_for_an_audit }
+    return
+  }
+
+  if @since is not none { fail Mistake.not_for_a_run }
+  if @voters is not none and @weights is not none { fail Mistake.two_committees }
+}
+
+// This goes by the words of the command line, since Options can't tell a default from a value that
+// was given. No value begins with two dashes.
+fn suits_an_audit(word: Str) -> Bool {
+  not word.starts_with("--") or word.cut('=').0 is "--audit" | "--round" | "--since" | "--"
 }
 
 pub fn Options.scenario(self) -> Scenario {
   claim if succeeds { result.committee.voter_count() <= max_voter_count }
-
-  if @since is not none { fail Mistake.not_for_a_run }
 
   committee = @committee()
   count = committee.voter_count()
@@ -96,7 +103,6 @@ pub fn Options.scenario(self) -> Scenario {
 }
 
 fn Options.committee(self) -> Committee {
-  if @voters is not none and @weights is not none { fail Mistake.two_committees }
   weights: List<Weight> = if @weights is some(list) {
     list.split(',').map(word => parse_weight(word) else fail Mistake.bad_weights)
   } else {

@@ -165,6 +165,18 @@ test "--since without --audit is refused before anything runs" with scenarios {
   })
 }
 
+test "options that don't go together are refused ahead of a wrong value" with scenarios {
+  (other, message) = each(
+    ("", "give either --voters or --weights"),
+    ("--since 1", "--since only goes with --audit"),
+    ("--audit votes.log", "only --round and --since may go with --audit"),
+  )
+
+  with_tool(() => {
+    expect run_command("--voters 0 --weights 0 {other}") == refusal_of(message)
+  })
+}
+
 test "--help describes --record, --audit and --since" with scenarios {
   option = each("--record FILE", "--audit FILE", "--since R")
   with_tool(() => {
