@@ -1,8 +1,9 @@
 // Why a node gets the votes and blocks that it missed from any peer that has them. The program
 // calls nothing here.
+import ./ancestry { is_ancestry, is_supplied }
 import ./inventory { Inventory }
 import ./node { Message, Node, has_taken_in }
-import ./tree { Block, BlockId, Tree, is_supplied }
+import ./tree { Block, BlockId, Tree }
 import ./view { Vote }
 
 // The asker's request and the peer's reply both arrive. However far behind the asker is, it then
@@ -74,7 +75,7 @@ proof fn is_joined_on(
   id: BlockId,
 ) {
   require known.lists(before)
-  require source.is_ancestry(blocks, wanted, known), is_supplied(id, blocks, known)
+  require is_ancestry(source, blocks, wanted, known), is_supplied(id, blocks, known)
   require after.includes(before), has_taken_in(after, before, blocks)
   decreases id
   claim after.has(id)

@@ -1,5 +1,6 @@
 // The rules that an honest node follows. A node has no clock or network of its own: it's given the
 // time and the messages, and it returns what it wants to send.
+import ./ancestry { ancestry, is_ancestry }
 import ./committee { Committee, Voter }
 import ./deepest { deepest_backed, deepest_follows_the_ballots }
 import ./inventory { Inventory }
@@ -162,8 +163,8 @@ pub fn Node.receive(edit self, sender: Voter, message: Message) -> ignorable Mes
   // It answers a fetch with all that it has of the missing ancestry, and sends no other blocks.
   claim if result is some(:blocks(_)) { message is :fetch(_, _) }
   claim if message is :fetch(wanted, known) {
-    (result is some(:blocks(blocks)) and old @view.tree.is_ancestry(blocks, wanted, known))
-      or (result is none and old @view.tree.is_ancestry([], wanted, known))
+    (result is some(:blocks(blocks)) and is_ancestry(old @view.tree, blocks, wanted, known))
+      or (result is none and is_ancestry(old @view.tree, [], wanted, known))
   }
 
   // It sends a node that's behind every vote that it may need, however many rounds that takes.
@@ -188,7 +189,7 @@ pub fn Node.receive(edit self, sender: Voter, message: Message) -> ignorable Mes
       none
     }
     :fetch(wanted, known) => {
-      blocks = @view.tree.ancestry(wanted, known)
+      blocks = ancestry(@view.tree, wanted, known)
       if blocks.is_empty() { none } else { :blocks(blocks) }
     }
     :catch_up(round) => {

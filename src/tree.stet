@@ -1,6 +1,5 @@
 // The blocks that someone knows. A block can only be added after its parent, so the whole ancestry
 // of a known block is known too.
-import ./inventory { Inventory }
 
 // Blocks are numbered in the order that they were written. The number stands in for a hash.
 pub type BlockId = Int where it >= 0
@@ -427,65 +426,6 @@ proof fn Tree.no_branch_skips_a_depth(self, id: BlockId, base: BlockId, depth: I
   claim if @descends(id, base) { @depth(id) < depth }
 
   if @parent(id) is some(parent) { @no_branch_skips_a_depth(parent, base, depth) }
-}
-
-// The block is among these, or else already known.
-pub spec fn is_supplied(id: BlockId, blocks: [Block], known: Inventory) -> Bool {
-  known.has(id) or any block in blocks { block.id == id }
-}
-
-// The blocks are this tree's, oldest first, and leave no gap from any wanted block that it has back
-// to a known one. None of them is known.
-pub spec fn Tree.is_ancestry(self, blocks: [Block], wanted: [BlockId], known: Inventory) -> Bool {
-  every at, block in blocks {
-    @parent(block.id) == block.parent
-      and not known.has(block.id)
-      and is_supplied(block.parent, blocks, known)
-      and every later in at..blocks.size { blocks[later].id >= block.id }
-  }
-    and every tip in wanted {
-      if @has(tip) { is_supplied(tip, blocks, known) }
-    }
-}
-
-// The wanted blocks and their ancestors, oldest first, for someone who already has the known ones.
-// Wanted blocks that this tree doesn't have are left out.
-pub fn Tree.ancestry(self, wanted: [BlockId], known: Inventory) -> List<Block> {
-  claim @is_ancestry(result, wanted, known)
-
-  var found = Set<Block>()
-  for at, tip in wanted {
-    invariant every block in found {
-      @parent(block.id) == block.parent
-        and not known.has(block.id)
-        and is_supplied(block.parent, found.keys(), known)
-    }
-
-    invariant every each in wanted[..at] {
-      if @has(each) { is_supplied(each, found.keys(), known) }
-    }
-
-    var id = tip
-    while @parent(id) is some(parent) {
-      invariant @has(id) or id == tip
-      invariant every block in found {
-        @parent(block.id) == block.parent
-          and not known.has(block.id)
-          and (block.parent == id or is_supplied(block.parent, found.keys(), known))
-      }
-
-      invariant every each in wanted[..at] {
-        if @has(each) { is_supplied(each, found.keys(), known) }
-      }
-
-      invariant id == tip or is_supplied(tip, found.keys(), known)
-
-      if known.has(id) or not found.add(Block { id, parent }) { break }
-      id = parent
-    }
-  }
-
-  found.keys().sorted_by(block => block.id)
 }
 
 proof fn Tree.shortcut_is_an_ancestor(self, id: BlockId) {

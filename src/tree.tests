@@ -1,4 +1,4 @@
-import ./fixtures { forked, inventory_of, parents_from, path_to, tree_of }
+import ./fixtures { forked, parents_from, path_to, tree_of }
 
 test "a block is only added after its parent" {
   var tree = Tree()
@@ -34,27 +34,6 @@ test "ancestry and best tips match a list of paths" (shape: List<u8>, pick: u8) 
   }
 
   expect tree.best_tip(base) == best
-}
-
-test "an ancestry has just what the asker lacks, oldest first" {
-  tree = tree_of(forked)
-  expect tree.ancestry([6, 5, 3], inventory_of([1, 2])).map(block => block.id) == [3, 4, 5, 6]
-  expect tree.ancestry([5, 99], inventory_of([98])).map(block => block.id) == [1, 4, 5]
-  expect tree.ancestry([2], inventory_of([1, 2, 3, 6])) == []
-}
-
-test "an ancestry matches the difference of two lists of paths" (
-  shape: List<u8>,
-  picks: List<u8>,
-  known_picks: List<u8>,
-) {
-  parents = parents_from(shape)
-  wanted: List<BlockId> = picks.map(each => Int(each) % (parents.size + 1))
-  known = known_picks.flat_map(each => path_to(parents, Int(each) % (parents.size + 1)))
-  lacking =
-    Set.of(wanted.flat_map(id => path_to(parents, id))).difference(Set.of(known + [genesis]))
-  expect tree_of(parents).ancestry(wanted, inventory_of(known))
-    == lacking.keys().sorted().map(id => Block { id, parent: parents[id - 1] })
 }
 
 test "searches for an ancestor match a list of paths" (shape: List<u8>, pick: u8) {
