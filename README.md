@@ -148,7 +148,8 @@ All of these are in src/. NOTES.md has the rules that SPEC.md leaves open.
 
 | Files | What they have |
 |-|-|
-| tree, inventory, ancestry | Blocks, a node's list of them, and the reply to a fetch |
+| tree, tree/ | Blocks, and the searches for an ancestor or the best tip, with their lemmas |
+| inventory, ancestry | A node's list of its blocks, and the reply to a fetch |
 | committee, view, waiting | Weights, and the votes that someone has counted or is holding back |
 | deepest, rounds, node | The deepest block that a step's votes back, a round's outcome, and the rules that a node follows |
 | cluster, safety, growth | All the nodes together, and the proof that they agree |
