@@ -151,7 +151,8 @@ All of these are in src/. NOTES.md has the rules that SPEC.md leaves open.
 | tree, tree/ | Blocks, and the searches for an ancestor or the best tip, with their lemmas |
 | inventory, ancestry | A node's list of its blocks, and the reply to a fetch |
 | committee, view, waiting | Weights, and the votes that someone has counted or is holding back |
-| deepest, rounds, node | The deepest block that a step's votes back, a round's outcome, and the rules that a node follows |
+| deepest, rounds, validity | The deepest block that a step's votes back, a round's outcome, and what makes a vote valid or a block final |
+| node | The rules that a node follows |
 | cluster, safety, growth | All the nodes together, and the proof that they agree |
 | fetching | The proofs that a node gets the votes and blocks that it missed |
 | network, simulation | Delays, partitions, writers and double voters |

@@ -4,9 +4,9 @@ import ./blame { offense_in }
 import ./cluster { Cluster }
 import ./committee { Committee, Voter }
 import ./growth { conclusions_survive }
-import ./node { Finality, is_final }
 import ./safety { final_blocks_line_up, is_lawful }
 import ./tree { Block, BlockId, genesis }
+import ./validity { Finality, is_final }
 import ./view { Poll, Round, View, Vote }
 import ./vote_log { VoteLog, same_lines_make_one_log }
 

@@ -1,8 +1,8 @@
 // What a log shows: which blocks are finalized, whether they conflict, and who is to blame.
 import ./backing { backing_of }
 import ./blame { Offense, find_offenses, is_clean_since, is_first_offense }
-import ./node { Finality, is_final }
 import ./tree { BlockId, Tree, genesis }
+import ./validity { Finality, is_final }
 import ./view { Poll, Round, View }
 import ./vote_log { VoteLog }
 

@@ -1,12 +1,12 @@
 // Which voters broke the rules, going by the votes in a view.
 import ./backing { backing_of, is_backed }
 import ./committee { Voter }
-import ./node { builds_on_round, is_justified }
 import ./rounds {
   Outcome, concludes, deepest_possible, goes_no_further, is_stopped_at, opposes, rules_out,
   stops_at,
 }
 import ./tree { BlockId, genesis }
+import ./validity { builds_on_round, is_justified }
 import ./view { Poll, Round, Step, View, Vote }
 
 pub type Offense = double(Poll, BlockId, BlockId) | unfounded(Poll, BlockId)

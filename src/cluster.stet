@@ -3,11 +3,12 @@
 import ./committee { Committee, Voter }
 import ./deepest { deepest_backed }
 import ./growth { conclusions_survive }
-import ./node { Action, Delay, Finality, Message, Node, Tick, accounts_for, is_final }
+import ./node { Action, Delay, Message, Node, Tick, accounts_for }
 import ./safety {
   deepest_has_every_backed_block, final_blocks_line_up, is_lawful, is_under_a_third,
 }
 import ./tree { Block, BlockId, genesis }
+import ./validity { Finality, is_final }
 import ./view { Poll, Round, View, Vote }
 
 pub type Cluster {

@@ -1,8 +1,8 @@
 // Whatever a node concludes from its own view is still true in any view that includes it. Nothing
 // here runs.
-import ./node { Finality, builds_on_round, is_final, is_justified }
 import ./rounds { Outcome, concludes, goes_no_further, opposes, rules_out, stops_at }
 import ./tree { BlockId }
+import ./validity { Finality, builds_on_round, is_final, is_justified }
 import ./view { Poll, Round, View, Vote }
 
 pub proof fn conclusions_survive(whole: View, part: View) {

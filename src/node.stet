@@ -6,6 +6,7 @@ import ./deepest { deepest_backed, deepest_follows_the_ballots }
 import ./inventory { Inventory }
 import ./rounds { Outcome, concludes, is_stopped_at, outcome_of }
 import ./tree { Block, BlockId, Tree, genesis }
+import ./validity { Finality, is_final, is_justified }
 import ./view { Poll, Round, View, Vote }
 import ./waiting { Waiting }
 
@@ -18,8 +19,6 @@ pub type Message =
   | proposal(Round, BlockId)
   | fetch(wanted: List<BlockId>, known: Inventory)  // Asks for blocks, with their unknown ancestry.
   | catch_up(Round)  // Asks for the votes that a node in this round needs.
-
-pub data Finality { block: BlockId, round: Round }
 
 pub type Action =
   | vote(Vote)  // This is for everyone else to hear.
@@ -345,21 +344,6 @@ pub spec fn Node.has_voted(self, poll: Poll) -> Bool {
   @stage is :finishing or (@stage is :precommitting and poll.step is :prevote)
 }
 
-// The block's branch has everything that the round could have finalized.
-pub spec fn builds_on_round(view: View, round: Round, block: BlockId) -> Bool {
-  any outcome: Outcome {
-    concludes(view, round, outcome) and view.tree.descends(block, outcome.estimate)
-  }
-}
-
-// Every vote builds on the round before it, and a precommit is for a block that the prevotes back.
-pub spec fn is_justified(view: View, vote: Vote) -> Bool {
-  round = vote.poll.round
-  view.tree.has(vote.block)
-    and (round == 1 or builds_on_round(view, round - 1, vote.block))
-    and (vote.poll.step is :prevote or view.backs(Poll { round, step: :prevote }, vote.block))
-}
-
 // The block's branch has the last round's estimate. It has the primary's proposal too, if that lies
 // between the estimate and the last prevoted block.
 spec fn Node.may_prevote(self, block: BlockId) -> Bool {
@@ -380,11 +364,6 @@ pub spec fn Node.is_best_prevote(self, block: BlockId) -> Bool {
   @may_prevote(block) and every other: BlockId {
     if @may_prevote(other) { @view.tree.is_as_good_as(block, other) }
   }
-}
-
-pub spec fn is_final(view: View, finality: Finality) -> Bool {
-  view.tree.has(finality.block)
-    and view.backs(Poll { round: finality.round, step: :precommit }, finality.block)
 }
 
 // The deepest block that the round's precommits back goes past this one.

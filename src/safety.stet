@@ -6,9 +6,9 @@
 import ./committee { Committee, Voter }
 import ./deepest { deepest_backed }
 import ./growth { stays_concluded, tallies_only_grow }
-import ./node { Finality, builds_on_round, is_final, is_justified }
 import ./rounds { Outcome, concludes, goes_no_further, opposes, outcome_of, rules_out }
 import ./tree { BlockId }
+import ./validity { Finality, builds_on_round, is_final, is_justified }
 import ./view { Poll, Round, View, Vote }
 
 pub spec fn is_under_a_third(committee: Committee, dishonest: [Voter]) -> Bool {

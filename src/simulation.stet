@@ -4,8 +4,9 @@ import random
 import ./cluster { Cluster }
 import ./committee { Committee, Voter }
 import ./network { Conditions, Envelope, Network, Percent }
-import ./node { Delay, Finality, Message, Tick }
+import ./node { Delay, Message, Tick }
 import ./tree { BlockId, genesis }
+import ./validity { Finality }
 import ./view { Vote }
 
 // The double voters see each honest vote as it's cast, and send that voter a vote of their own in
