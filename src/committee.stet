@@ -7,8 +7,6 @@ pub type Weight = Int where it >= 1
 
 pub const max_voter_count = 1000
 
-pub fn parse_weight(text: [u8]) -> Weight? { Weight.of(try text.parse_digits(10)) }
-
 pub type Committee { pub readonly weights: List<Weight>, pub readonly total: Int }
   claim not @weights.is_empty() and @total == @weights.sum() and @total >= 1
 
@@ -22,6 +20,26 @@ pub fn Committee.of(weights: [Weight]) -> Committee? {
   for weight in weights { total = try total.checked_add(weight) }
   Committee { weights, total }
 }
+
+// Each voter has a weight of 1.
+pub fn Committee.of_equals(voter_count: Size) -> Committee {
+  proved require voter_count >= 1
+
+  Committee { weights: List.filled(voter_count, 1), total: voter_count }
+}
+
+pub type WeightsError = malformed | too_many_voters | too_heavy
+
+// Reads a list of weights such as 3,2,2,1, from an option or from a log.
+pub fn parse_committee(list: [u8]) -> Committee {
+  claim if succeeds { result.voter_count() <= max_voter_count }
+
+  weights = list.split(',').map(word => parse_weight(word) else fail WeightsError.malformed)
+  if weights.size > max_voter_count { fail WeightsError.too_many_voters }
+  Committee.of(weights) else fail WeightsError.too_heavy
+}
+
+fn parse_weight(text: [u8]) -> Weight? { Weight.of(try text.parse_digits(10)) }
 
 pub fn Committee.voter_count(self) -> Size { @weights.size }
 

@@ -12,3 +12,11 @@ test "a committee needs a voter, and a total that fits" {
   expect Committee.of([]) is none
   expect Committee.of([Int.max_value(), 1]) is none
 }
+
+test "a list of weights is refused for a bad one first, then for its length, then for its total" {
+  most = Int.max_value()
+  expect parse_committee("3,2,01") == Committee.of([3, 2, 1])
+  expect parse_committee("{most}{",1".repeat(1000)},0") fails :malformed
+  expect parse_committee("{most}{",1".repeat(1000)}") fails :too_many_voters
+  expect parse_committee("{most}{",1".repeat(999)}") fails :too_heavy
+}

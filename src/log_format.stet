@@ -1,5 +1,5 @@
 // A log as lines of text.
-import ./committee { Committee, Voter, max_voter_count, parse_weight }
+import ./committee { Committee, Voter, max_voter_count, parse_committee }
 import ./tree { Block, BlockId }
 import ./view { Poll, Round, Step, Vote }
 import ./vote_log { VoteLog }
@@ -76,7 +76,7 @@ fn LogParser.add_entry(edit self, kind: [u8], fields: [[u8]]) {
   match kind {
     "weights" => {
       if @committee is not none { fail Problem.second_weights }
-      @committee = parse_committee(fields)
+      @committee = parse_weights(fields)
     }
     "block" => {
       if @committee is none { fail Problem.weights_too_late }
@@ -102,11 +102,15 @@ pub fn LogParser.finish(take self) -> VoteLog {
   VoteLog(committee, @parents.map((id, parent) => Block { id, parent }), take @votes)
 }
 
-fn parse_committee(fields: [[u8]]) -> Committee {
+fn parse_weights(fields: [[u8]]) -> Committee {
   [list] = fields else fail Problem.bad_weights
-  weights = list.split(',').map(word => parse_weight(word) else fail Problem.bad_weights)
-  if weights.size > max_voter_count { fail Problem.too_many_voters }
-  Committee.of(weights) else fail Problem.too_heavy
+  parse_committee(list) catch e {
+    fail match e {
+      :malformed => Problem.bad_weights
+      :too_many_voters => Problem.too_many_voters
+      :too_heavy => Problem.too_heavy
+    }
+  }
 }
 
 fn parse_block(fields: [[u8]]) -> Block {

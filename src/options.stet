@@ -1,6 +1,6 @@
 // The command line, and the scenario that it describes.
 import cli
-import ./committee { Committee, Voter, Weight, max_voter_count, parse_weight }
+import ./committee { Committee, Voter, max_voter_count, parse_committee }
 import ./network { Conditions, Partition, Percent }
 import ./node { Delay }
 import ./simulation { Scenario, Tactic }
@@ -103,15 +103,15 @@ pub fn Options.scenario(self) -> Scenario {
 }
 
 fn Options.committee(self) -> Committee {
-  weights: List<Weight> = if @weights is some(list) {
-    list.split(',').map(word => parse_weight(word) else fail Mistake.bad_weights)
-  } else {
-    count = if @voters is some(text) { parse_voter_count(text) } else { default_voter_count }
-    List.filled(count, 1)
+  if @voters is some(text) { return Committee.of_equals(parse_voter_count(text)) }
+  list = @weights else return Committee.of_equals(default_voter_count)
+  parse_committee(list) catch e {
+    fail match e {
+      :malformed => Mistake.bad_weights
+      :too_many_voters => Mistake.too_many_voters
+      :too_heavy => Mistake.too_heavy
+    }
   }
-
-  if weights.size > max_voter_count { fail Mistake.too_many_voters }
-  Committee.of(weights) else fail Mistake.too_heavy
 }
 
 // This isn't left to cli, which wouldn't give the limit for a number that overflows.
