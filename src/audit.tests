@@ -1,8 +1,8 @@
 import random
 import ./committee { Voter, Weight }
-import ./fixtures { committee_of, log_of, parse_log }
+import ./fixtures { committee_of, log_of, parse_log, partitioned }
 import ./log_format { format_log }
-import ./network { Conditions, Partition }
+import ./network { Conditions }
 import ./plain_audit { PlainLog, random_log }
 import ./report { describe_audit }
 import ./simulation { Scenario, Tactic, run }
@@ -158,21 +158,9 @@ test "the audit of a recorded run blames only liars, and finalizes all that the 
 ) {
   set_time_limit(120s)
   liars: List<Voter> = [1, 2, 3, 4, 5, 6]
-  partition = Partition { begins: 20, heals, groups: [Set.of([0, 2]), Set.of([1, 3])] }
-  simulation = run(Scenario {
-    committee: committee_of([1, 1, 1, 1, 2, 2, 3]),
-    conditions: Conditions {
-      max_delay: 3,
-      loss: if is_lossy { 20 } else { 0 },
-      partitions: [partition],
-    },
-    ticks: 200,
-    block_interval: 3,
-    forks: 50,
-    seed,
-    double_voters: liars.filter(voter => lies[voter - 1]),
-    tactic,
-  })
+  var scenario = partitioned(liars.filter(voter => lies[voter - 1]), tactic, heals, 200, seed)
+  if is_lossy { scenario.conditions.loss = 20 }
+  simulation = run(scenario)
 
   cluster = simulation.cluster
   audit = Audit.of(parse_log(format_log(VoteLog.of(cluster.world))))

@@ -1,18 +1,8 @@
-import ./committee { Voter }
-import ./fixtures { committee_of }
-import ./network { Conditions, Partition }
+import ./committee { Weight }
+import ./fixtures { calm, committee_of, split }
 import ./simulation { Scenario, run }
 
-fn scenario_of(ticks: Int, seed: Int) -> Scenario {
-  Scenario {
-    committee: committee_of([3, 2, 2, 1, 1]),
-    conditions: Conditions { max_delay: 5 },
-    ticks,
-    block_interval: 4,
-    forks: 30,
-    seed,
-  }
-}
+const weights: List<Weight> = [3, 2, 2, 1, 1]
 
 test "a bar is only empty for no weight, and only full for all of it" {
   committee = committee_of([99])
@@ -25,17 +15,16 @@ test "a bar is only empty for no weight, and only full for all of it" {
 }
 
 test "before any block is written, there's only genesis" {
-  expect draw_tree(run(scenario_of(0, 1)), none).lines()[1..] == ["● #0"]
+  expect draw_tree(run(calm(weights, 0)), none).lines()[1..] == ["● #0"]
 }
 
 test "the drawing reads back as the tree, with its finalized path and that path's support" (
   seed: Int,
   is_split: Bool,
 ) {
-  var scenario = scenario_of(100, seed)
-  groups: List<Set<Voter>> = [Set.of([0, 3]), Set.of([1, 2, 4])]
+  var scenario = calm(weights, 100, seed)
   if is_split {
-    scenario.conditions.partitions.push(Partition { begins: 10, heals: 60, groups })
+    scenario.conditions.partitions.push(split(10, 60, [0, 3], [1, 2, 4]))
   }
 
   simulation = run(scenario)
@@ -61,7 +50,9 @@ test "the drawing reads back as the tree, with its finalized path and that path'
 }
 
 test "a block shows the round that decided it, or else the one that was asked for" {
-  simulation = run(scenario_of(33, 1))
+  var scenario = Scenario { ..calm(weights, 33), block_interval: 4, forks: 30 }
+  scenario.conditions.max_delay = 5
+  simulation = run(scenario)
   expect draw_tree(simulation, none) == """
     block    round  prevotes        precommits
     ● #0

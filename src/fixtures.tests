@@ -1,7 +1,10 @@
-// Trees and votes that several modules' tests share.
-import ./committee { Committee, Weight }
+// Trees, votes, logs and scenarios that several modules' tests share.
+import ./committee { Committee, Voter, Weight }
 import ./inventory { Inventory }
 import ./log_format { LogParser }
+import ./network { Conditions, Partition }
+import ./node { Tick }
+import ./simulation { Scenario, Tactic }
 import ./tallying { tallies }
 import ./tree { Block, BlockId, Tree, genesis }
 import ./view { Poll, View, Vote }
@@ -9,9 +12,13 @@ import ./vote_log { VoteLog }
 import ./waiting { Waiting }
 
 // Block n has the parent `parents[n - 1]`.
+pub fn blocks_of(parents: [BlockId]) -> List<Block> {
+  List.filled_by(parents.size, at => Block { id: at + 1, parent: parents[at] })
+}
+
 pub fn tree_of(parents: [BlockId]) -> Tree {
   var tree = Tree()
-  for at, parent in parents { tree.add(Block { id: at + 1, parent }) }
+  for block in blocks_of(parents) { tree.add(block) }
   tree
 }
 
@@ -20,7 +27,7 @@ pub fn tree_of(parents: [BlockId]) -> Tree {
 //       4 - 5
 pub const forked: List<BlockId> = [0, 1, 2, 1, 4, 3]
 
-// Turns any bytes into parents for `tree_of`. Small bytes give long branches.
+// Turns any bytes into parents for `blocks_of`. Small bytes give long branches.
 pub fn parents_from(shape: [u8]) -> List<BlockId> {
   List.filled_by(shape.size, at => at - Int(shape[at]) % (at + 1))
 }
@@ -39,7 +46,7 @@ pub fn committee_of(weights: [Weight]) -> Committee {
 
 pub fn view_of(weights: [Weight], parents: [BlockId]) -> View {
   var view = View(committee_of(weights))
-  for at, parent in parents { view.add_block(Block { id: at + 1, parent }) }
+  for block in blocks_of(parents) { view.add_block(block) }
   view
 }
 
@@ -91,4 +98,37 @@ pub fn parse_log(text: [u8]) -> VoteLog {
 // Writes a log from entries such as "block 1 0; prevote 1 0 1".
 pub fn log_of(weights: Str, entries: Str) -> VoteLog {
   parse_log("weights {weights}\n{entries.replace(";", "\n")}\n")
+}
+
+pub fn calm(weights: [Weight], ticks: Tick, seed: Int = 1) -> Scenario {
+  Scenario {
+    committee: committee_of(weights),
+    conditions: Conditions { max_delay: 4 },
+    ticks,
+    block_interval: 3,
+    forks: 40,
+    seed,
+  }
+}
+
+pub fn split(begins: Tick, heals: Tick, one: [Voter], other: [Voter]) -> Partition {
+  Partition { begins, heals, groups: [Set.of(one), Set.of(other)] }
+}
+
+// Voters 0 and 2 are cut off from 1 and 3 from tick 20 until `heals`. The three heaviest voters can
+// reach both sides, so they can split the history if they lie.
+pub fn partitioned(
+  double_voters: [Voter],
+  tactic: Tactic,
+  heals: Tick,
+  ticks: Tick,
+  seed: Int,
+) -> Scenario {
+  Scenario {
+    ..calm([1, 1, 1, 1, 2, 2, 3], ticks, seed),
+    conditions: Conditions { max_delay: 3, partitions: [split(20, heals, [0, 2], [1, 3])] },
+    forks: 50,
+    double_voters,
+    tactic,
+  }
 }

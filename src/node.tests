@@ -1,14 +1,10 @@
-import ./fixtures { committee_of, forked, inventory_of, tally, waiting_of }
+import ./fixtures { blocks_of, committee_of, forked, inventory_of, tally, waiting_of }
 import ./view { Step }
 
 // Voter 0 of four equal voters, who expects a message to take at most 10 ticks.
 fn node_knowing(parents: [BlockId], me: Voter = 0) -> Node {
   var node = Node(committee_of([1, 1, 1, 1]), me, 10)
-  node.receive(1, :blocks(List.filled_by(parents.size, at => Block {
-    id: at + 1,
-    parent: parents[at],
-  })))
-
+  node.receive(1, :blocks(blocks_of(parents)))
   node
 }
 

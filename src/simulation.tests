@@ -1,24 +1,8 @@
 import ./committee { Weight }
-import ./fixtures { committee_of }
-import ./network { Partition }
+import ./fixtures { calm, split }
 import ./rounds { outcome_of }
 import ./tree { Block }
 import ./view { Poll, Round, Step }
-
-fn calm(weights: [Weight], ticks: Tick, seed: Int = 1) -> Scenario {
-  Scenario {
-    committee: committee_of(weights),
-    conditions: Conditions { max_delay: 4 },
-    ticks,
-    block_interval: 3,
-    forks: 40,
-    seed,
-  }
-}
-
-fn split(begins: Tick, heals: Tick, one: [Voter], other: [Voter]) -> Partition {
-  Partition { begins, heals, groups: [Set.of(one), Set.of(other)] }
-}
 
 // A run of the same scenario that stops early plays out the same way up to there.
 fn newest_block_at(scenario: Scenario, ticks: Tick) -> BlockId {
