@@ -469,8 +469,8 @@ pub fn Node.act(edit self, now: Tick) -> Action? {
   claim @round_began == if result is some(:begin_round(_, _)) { now } else { old @round_began }
   claim @max_delay == old @max_delay
 
-  // It only leaves a complete round. The next primary proposes the estimate unless it has finalized
-  // that block, and keeps the proposal to follow it like everyone else.
+  // It only leaves a complete round. The next primary proposes the estimate if that's newer than
+  // its finalized block, and keeps the proposal to follow it like everyone else.
   claim if result is some(:begin_round(round, proposal)) {
     round == @round
       and round == old @round + 1
