@@ -25,6 +25,7 @@ None.
 - A round is complete when over two thirds of the weight has precommitted without going past the deepest prevoted block. GRANDPA's paper rules out each child of that block separately, which can be a little sooner.
 - It takes the same weight to rule a block out as to back it.
 - The voters take turns as primary, starting with voter 0. A primary proposes its estimate when that's newer than its finalized block, and treats its own proposal as any other node would.
+- A node finalizes by the precommits of any round, even one that it left long ago or hasn't reached.
 - A vote for a block that's never written waits for ever, and doesn't make its voter a double voter.
 - Once every `--delay`, each node asks one random voter for the votes and blocks that it's missing. A node that's behind goes through every round that it missed.
 
@@ -39,7 +40,7 @@ None.
 ### Logs and audits
 - In a log, spaces, tabs, carriage returns and form feeds separate words, and may come before a `#`. A vertical tab does neither. A comment takes a whole line, and needn't be UTF-8. Numbers have no sign, and may have leading zeros. A byte order mark at the very start is skipped.
 - A second `weights` line is refused even if it's the same as the first.
-- A round in which over two thirds of the weight precommits twice finalizes every known block in an audit.
+- In an audit too, a double voter counts for every known block. So a round in which over two thirds of the weight precommits twice finalizes them all.
 - Only a known block can be the P that founds a vote.
 - `--record` replaces FILE all at once, and does so before the report is printed. If FILE can't be written, the exit code is 3 even after a conflict. `--record -` is a wrong option.
 - `--audit` refuses a run's option even if that's given its default value.

@@ -7,7 +7,11 @@ const readme_example =
 
 test "the example in README.md" with scenarios {
   with_tool(() => {
-    expect run_command(readme_example).stdout.contains("""
+    result = run_command(readme_example)
+    expect result.exit_code == 0 and result.stdout == """
+      With 4 voters, a block needs a weight of 3 out of 4.
+      Partition from tick 15 to 40: 0,1 / 2
+
       block   round  prevotes        precommits
       ● #0
       ● #1        1  ███████··· 3 ✓  ███████··· 3 ✓  ← 1 block finalized at tick 19
@@ -22,7 +26,22 @@ test "the example in README.md" with scenarios {
       ○ #10       3  █████····· 2    ·········· 0
       ○ #11       3  ██········ 1    ·········· 0
 
-      """)
+      ● finalized  ○ not finalized  ✓ enough weight
+      A tally counts every vote that was cast, even one that no node has received.
+      A double vote counts once, for every block.
+
+      voter  weight
+          0       1  finalized #5, and is in round 3
+          1       1  finalized #5, and is in round 3
+          2       1  finalized #5, and is in round 3
+          3       1  is dishonest, and cast 4 double votes
+
+      Blocks: 11 written, 3 finalized.
+      Messages: 125 sent, 29 lost.
+      Dishonest weight: 1 of 4, which is under a third.
+      All finalized blocks lie on one path.
+
+      """
   })
 }
 
